@@ -1,0 +1,14 @@
+// Places on the map, in meters east and south of its top left corner.
+import vectors
+
+pub const map_width = 1000
+pub const map_height = 580
+
+pub type Point = vectors.Vec2<F64>
+
+pub fn point(x: F64, y: F64) -> Point { vectors.vec2(x, y) }
+
+pub fn distance(from: Point, to: Point) -> F64 { (to - from).length() }
+
+// A step of one meter from one place toward another.
+pub fn heading(from: Point, to: Point) -> Point { (to - from).normalize_or_zero() }

@@ -1,0 +1,79 @@
+// The height of the rails along a line. Nothing but `fit` can make a Profile, so no part of the
+// page can hold track that's too steep.
+import ./track { Gradient, Span, reach }
+
+// Span i runs from heights[i] to heights[i + 1].
+pub type Profile {
+  pub readonly gradient: Gradient,
+  pub readonly spans: List<Span>,
+  pub readonly heights: List<Int>,
+}
+  claim @heights.size == @spans.size + 1
+  // No track exceeds the posted gradient, uphill or down.
+  claim every i in 0..@spans.size {
+    (@heights[i + 1] - @heights[i]).abs() <= @gradient * @spans[i].length
+  }
+  // A train that stands in a dead end can't roll away.
+  claim every i in 0..@spans.size {
+    if @spans[i].section is :stub(_) { @heights[i + 1] == @heights[i] }
+  }
+
+// Lays rails from the height `start`, ending each span as near to its wish as the gradient lets it.
+// If there's a goal and enough track to get there, the rails end exactly at it.
+pub fn fit(spans: [Span], gradient: Gradient, start: Int, goal: Int?, wishes: [Int]) -> Profile {
+  require wishes.size == spans.size
+  claim result.gradient == gradient and identical(result.spans[..], spans)
+  claim result.heights[0] == start
+  claim if goal is some(top) {
+    (result.end_height() == top) == ((top - start).abs() <= reach(spans, gradient))
+  }
+
+  var heights: List<Int> = [start]
+  var reach_left = reach(spans, gradient)
+  for i, span in spans {
+    invariant reach_left == reach(spans[i..], gradient)
+    invariant (heights[i] - start).abs() <= reach(spans, gradient) - reach_left
+
+    // A goal that was within reach at the start stays within reach.
+    invariant if goal is some(top) and (top - start).abs() <= reach(spans, gradient) {
+      (top - heights[i]).abs() <= reach_left
+    }
+
+    allowance = span.allowance(gradient)
+    reach_left -= allowance
+    var wish = wishes[i]
+    if goal is some(top) { wish = nearest_within(wish, top, reach_left) }
+    heights.push(nearest_within(wish, heights[i], allowance))
+  }
+
+  Profile { gradient, spans, heights }
+}
+
+fn nearest_within(wish: Int, center: Int, radius: Int) -> Int {
+  max(center - radius, min(wish, center + radius))
+}
+
+pub fn Profile.end_height(self) -> Int { @heights[@spans.size] }
+
+pub fn Profile.length(self) -> Int { @spans.sum(span => Int(span.length)) }
+
+// How far a span's rails are below the ground, on average. It's negative if they're above it.
+pub fn Profile.depth(self, i: Int) -> Int {
+  (@spans[i].from.ground + @spans[i].to.ground - @heights[i] - @heights[i + 1]) / 2
+}
+
+// The steepest climb on the way to the mine, rounded up to a whole millimeter a meter.
+pub fn Profile.steepest_climb(self) -> Int {
+  claim 0 <= result <= @gradient
+  claim every i in 0..@spans.size { @heights[i + 1] - @heights[i] <= result * @spans[i].length }
+  claim result == 0 or any i in 0..@spans.size {
+    @heights[i + 1] - @heights[i] > (result - 1) * @spans[i].length
+  }
+
+  var steepest = 0
+  for i, span in @spans {
+    steepest = max(steepest, (@heights[i + 1] - @heights[i]).ceil_div(span.length))
+  }
+
+  steepest
+}

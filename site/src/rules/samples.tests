@@ -1,0 +1,15 @@
+// Track for the rules' tests to work on.
+import ./geometry { point }
+import ./track { Post, Section, Span }
+
+// Spans of 10 m that run east over these heights of the ground.
+pub fn spans_over(grounds: [Int], section: Section = :leg(1)) -> List<Span> {
+  posts =
+    List.filled_by(grounds.size, i => Post { at: point(F64(i) * 10.0, 0.0), ground: grounds[i] })
+  List.filled_by(posts.size - 1, i => Span {
+    section,
+    length: 10,
+    from: posts[i],
+    to: posts[i + 1],
+  })
+}

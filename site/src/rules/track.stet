@@ -1,0 +1,37 @@
+// The pieces that a line is measured in. Lengths are whole meters and heights are whole
+// millimeters, so the rules about them are exact.
+import ./geometry { Point }
+
+// A line is leg 1, stub 1, leg 2, stub 2 and so on, and ends with a leg. A stub is the dead end in
+// which the train reverses.
+pub type Section = leg(Int) | stub(Int)
+
+pub fn Section.title(self) -> Text {
+  match self {
+    :leg(number) => "Leg {number}"
+    :stub(number) => "Dead end {number}"
+  }
+}
+
+pub const longest_span = 10
+
+pub type SpanLength = Int where 1 <= it <= longest_span
+
+// A place where the height of the ground was taken.
+pub data Post { at: Point, ground: Int }
+
+// The track between two posts.
+pub data Span { section: Section, length: SpanLength, from: Post, to: Post }
+
+// Millimeters of rise for each meter of track, so 40 is 4%.
+pub type Gradient = Int where 20 <= it <= 60
+
+// The most that the rails may rise or fall along this span.
+pub fn Span.allowance(self, gradient: Gradient) -> Size {
+  if @section is :stub(_) { 0 } else { gradient * @length }
+}
+
+// The most that the rails may rise or fall along all of these spans.
+pub fn reach(spans: [Span], gradient: Gradient) -> Int {
+  spans.sum(span => Int(span.allowance(gradient)))
+}
