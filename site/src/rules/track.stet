@@ -35,3 +35,9 @@ pub fn Span.allowance(self, gradient: Gradient) -> Size {
 pub fn reach(spans: [Span], gradient: Gradient) -> Int {
   spans.sum(span => Int(span.allowance(gradient)))
 }
+
+pub const shortest_stub = 30
+pub const longest_stub = 200
+
+// From the switch to the buffer stop.
+pub type StubLength = Int where shortest_stub <= it <= longest_stub
