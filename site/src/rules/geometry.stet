@@ -12,3 +12,10 @@ pub fn distance(from: Point, to: Point) -> F64 { (to - from).length() }
 
 // A step of one meter from one place toward another.
 pub fn heading(from: Point, to: Point) -> Point { (to - from).normalize_or_zero() }
+
+// How far a place is from the straight line between two others.
+pub fn distance_to_line(at: Point, from: Point, to: Point) -> F64 {
+  ahead = heading(from, to)
+  along = min(max((at - from).dot(ahead), 0.0), distance(from, to))
+  distance(at, from + ahead * along)
+}
