@@ -1,5 +1,6 @@
 // Track for the rules' tests to work on.
 import ./geometry { point }
+import ./plan { Peg, Plan }
 import ./track { Post, Section, Span }
 
 // Spans of 10 m that run east over these heights of the ground.
@@ -12,4 +13,8 @@ pub fn spans_over(grounds: [Int], section: Section = :leg(1)) -> List<Span> {
     from: posts[i],
     to: posts[i + 1],
   })
+}
+
+pub fn plan_through(places: [(Int, Int)], is_joined: Bool = false) -> Plan {
+  Plan { mountain: :santa_rosa, pegs: places.map(((x, y)) => Peg { x, y }), is_joined }
 }
