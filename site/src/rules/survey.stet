@@ -1,0 +1,70 @@
+// Everything that follows from a plan: its rails, its bill, its train, and whether it's accepted.
+import ./alignment { Stub }
+import ./balance
+import ./bill { Bill }
+import ./clearance
+import ./geometry { Point }
+import ./mountains { Mountain }
+import ./plan { Plan }
+import ./profile { Profile }
+import ./track { Span, reach }
+import ./train
+
+pub type Verdict = accepted | unfinished | too_short(meters: Int) | collides(at: Point)
+
+pub type Survey {
+  pub readonly plan: Plan,
+  pub readonly stubs: List<Stub>,
+  pub readonly rails: Profile,
+  pub readonly mine_height: Int,
+  pub readonly bill: Bill,
+  pub readonly wagons: Int,
+  pub readonly verdict: Verdict,
+}
+  // With a Profile's own claims, this says that no track exceeds the gradient that the plan posts.
+  claim @rails.gradient == @plan.gradient
+  // A line is never accepted with its rails ending below the mine, or above it.
+  claim if @verdict is :accepted { @plan.is_joined and @rails.end_height() == @mine_height }
+  // The train never hangs out of any of the line's dead ends.
+  claim every stub in @stubs {
+    @plan.mountain.engine.length + @wagons * train.wagon_length <= stub.length
+  }
+
+pub fn Survey.new(plan: Plan) -> Survey {
+  mountain = plan.mountain
+  stubs = alignment.stubs_of(plan)
+  spans = alignment.spans_of(plan)
+  station_height = mountain.terrain().ground(mountain.station())
+  mine_height = mountain.terrain().ground(mountain.mine())
+
+  // Until the line can reach the mine, its rails just keep as near to the ground as they can.
+  shortfall = (mine_height - station_height).abs() - reach(spans, plan.gradient)
+  goal = if plan.is_joined and shortfall <= 0 { some(mine_height) } else { none }
+  wishes = balance.best_heights(spans, plan.gradient, goal)
+  rails = profile.fit(spans, plan.gradient, station_height, goal, wishes)
+
+  wagons =
+    train.most_wagons(mountain.engine, stubs.map(stub => stub.length), rails.steepest_climb())
+  verdict = judge(plan, spans, shortfall)
+  Survey { plan, stubs, rails, mine_height, bill: bill.price(rails), wagons, verdict }
+}
+
+fn judge(plan: Plan, spans: [Span], shortfall: Int) -> Verdict {
+  if clearance.find_collision(spans) is some(at) { return :collides(at) }
+  if not plan.is_joined { return :unfinished }
+  if shortfall > 0 { :too_short(shortfall.ceil_div(plan.gradient)) } else { :accepted }
+}
+
+// The terms of a contract, each of which earns a star.
+pub type Term = reach_the_mine | carry_enough | keep_to_budget
+
+pub fn Survey.meets(self, term: Term) -> Bool {
+  if @verdict is not :accepted { return false }
+  match term {
+    :reach_the_mine => true
+    :carry_enough => @wagons >= @plan.mountain.wagons_wanted
+    :keep_to_budget => @bill.total <= @plan.mountain.budget
+  }
+}
+
+pub fn Survey.stars(self) -> Int { Term.all.count(term => @meets(term)) }

@@ -1,0 +1,70 @@
+import ./geometry { distance }
+import ./plan { Peg }
+import ./samples { plan_through }
+import ./track { Gradient }
+
+const two_zigzags = [(850, 400), (170, 270)]
+
+test "a line is accepted once it's joined to the mine" {
+  expect Survey(plan_through(two_zigzags)).verdict == :unfinished
+  expect Survey(plan_through(two_zigzags)).stars() == 0
+
+  survey = Survey(plan_through(two_zigzags, is_joined: true))
+  expect survey.verdict == :accepted and survey.wagons == 3
+  expect survey.meets(:reach_the_mine) and not survey.meets(:carry_enough)
+}
+
+test "a straight line is refused, with the track that it lacks" {
+  survey = Survey(plan_through([], is_joined: true))
+  needed = (survey.mine_height - survey.rails.heights[0]).ceil_div(40)
+  expect survey.verdict == :too_short(needed - 764) and survey.stars() == 0
+}
+
+test "a line that's long enough is refused if it crosses itself" {
+  plan = plan_through([(900, 400), (200, 300), (700, 540)], is_joined: true)
+  expect Survey(plan).verdict is :collides(_)
+}
+
+fn drawn(mountain: Mountain, pegs: [Peg], gradient: Gradient) -> Plan {
+  var plan = Plan { mountain, gradient, is_joined: true }
+  for peg in pegs {
+    plan = plan.after(:insert(0, peg.place())).after(:set_stub(0, peg.stub)) catch _ { continue }
+  }
+
+  plan
+}
+
+type FewPegs = List<Peg> where it.size <= 6
+
+test "any line keeps the rules, as measured on the map" (
+  mountain: Mountain,
+  pegs: FewPegs,
+  gradient: Gradient,
+) {
+  set_time_limit(120s)
+  survey = Survey(drawn(mountain, pegs, gradient))
+  (spans, heights) = (survey.rails.spans, survey.rails.heights)
+  expect spans[0].from.at == mountain.station() and spans.last()?.to.at == mountain.mine()
+
+  var rooms = List<Int>()
+  for i, stub in survey.stubs {
+    level = spans.filter(span => span.section == :stub(i + 1))
+    rooms.push(level.sum(span => Int(span.length)))
+    expect distance(stub.switch, level[level.size - 1].to.at).is_near(F64(rooms[i]), 1e-6)
+  }
+
+  var climb = 0
+  for i, span in spans {
+    while heights[i + 1] - heights[i] > climb * span.length { climb += 1 }
+  }
+
+  // Couple on wagons one at a time, until the next wouldn't fit or wouldn't move.
+  engine = mountain.engine
+  var next = 1
+  while rooms.all(room => engine.length + 12 * next <= room)
+      and (engine.tonnes + 20 * next) * (5 + climb) <= engine.pull {
+    next += 1
+  }
+
+  expect climb <= gradient and survey.wagons == next - 1
+}
