@@ -21,9 +21,12 @@ pub fn Terrain.altitude(self, at: Point) -> F64 {
 
   uphill = easing * ((foot - place.y) / easing).exp().log1p()
   var meters = @floor + @slope * uphill + 1.1 * roughness.sample(at.x, at.y)
+
+  // Folds die away toward the valley, so that a ravine doesn't end in a pit.
+  prominence = (uphill / 170.0).tanh()
   for fold in @folds {
     away = distance_to_line(place, fold.from, fold.to) / fold.width
-    meters += fold.height * (-away * away).exp()
+    meters += fold.height * prominence * (-away * away).exp()
   }
 
   meters

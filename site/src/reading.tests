@@ -1,0 +1,19 @@
+// Reads drawings back from the page.
+import test_tabs { BrowserTab, css }
+import ./rules/geometry { Point, point }
+
+// The places that a path goes through.
+pub fn places_in(tab: BrowserTab, selector: Str) -> List<Point> {
+  path = tab.attribute(css(selector), "d") else panic("that isn't a path")
+  numbers = numbers_in(path)
+  List.filled_by(numbers.size / 2, i => point(numbers[2 * i], numbers[2 * i + 1]))
+}
+
+fn numbers_in(text: Str) -> List<F64> {
+  var spaced = ""
+  for c in text.chars {
+    spaced.push_char(if c.is_digit() or c is '.' | '-' { c } else { ' ' })
+  }
+
+  spaced.words().list().map(word => word.to_float() else panic("that isn't a number"))
+}
