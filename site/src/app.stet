@@ -1,28 +1,30 @@
 import widgets/tabs
-import ./rules/geometry { map_height, map_width }
+import widgets/toasts
 import ./rules/mountains { Mountain }
-import ./views/landscape { Landscape }
-
-var mountain = Mountain.santa_rosa
+import ./state/desk
+import ./views/advice { AdviceBar }
+import ./views/sheet { MapSheet }
 
 view Page() {
   <main>
     <header>
-      <h1>"Zigzag to the Mine"</h1>
+      <h1>"Zigzag " <em>"to the"</em> " Mine"</h1>
       <tabs.Tabs
         id="mountains"
         aria-label="Mountains"
         items={Mountain.all}
-        selected={@mountain}
-        on.select={@mountain = value}
+        selected={desk.mountain}
+        on.select={desk.open(value)}
       >
         view label(choice) { {choice.title} }
       </tabs.Tabs>
     </header>
-    <tabs.Panel id="mountains">
-      <svg viewBox="0 0 {map_width} {map_height}" role="img" aria-label="Map">
-        <Landscape mountain={@mountain}/>
-      </svg>
+    <tabs.Panel id="mountains" class="workspace">
+      <div class="board">
+        <AdviceBar/>
+        <MapSheet/>
+      </div>
     </tabs.Panel>
+    <toasts.ToastList/>
   </main>
 }

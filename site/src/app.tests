@@ -1,5 +1,6 @@
-import test_tabs { open_tab }
-import ./reading { places_in }
+import test_tabs { css, open_tab }
+import ./acting { click_map, draw_two_zigzags }
+import ./reading { headline, places_in, position }
 
 with test_tabs
 
@@ -12,4 +13,47 @@ test "each mountain's contours run where its ground is at their altitude" {
     expect contour.size > 100
     expect contour.all(at => choice.terrain().altitude(at).is_near(F64(altitude), 0.5))
   }
+}
+
+test "clicks lay a line, with a dead end at each sharp turn" {
+  tab = open_tab("/")
+  expect headline(tab) == "Click the map to lay track from the station."
+  draw_two_zigzags(tab)
+
+  // The legs are about 725, 692 and 659 m long, and each dead end is 60 m.
+  expect headline(tab) == "Accepted: 2,196 m of track, with 2 zigzags."
+  expect tab.count(css(".peg")) == 2 and tab.texts(css(".buffer")) == ["1", "2"]
+  expect position(tab, ".buffer + .buffer").x.is_near(110.0, 1.0)
+}
+
+test "a line straight up the mountain is refused, and can be drawn on" {
+  tab = open_tab("/")
+  expect tab.texts(css(".station, .mine")) == ["Station, 2,395 m", "Mine, 2,466 m"]
+  click_map(tab, 820.0, 160.0)
+  expect headline(tab) == "Refused: too short for the climb."
+
+  // The climb of 71.39 m takes 1,785 m of track, and the mine is 764 m away.
+  expect tab.has_text(css(".advice span"), "At 4.0% it needs 1,021 m more.")
+
+  tab.click("Keep drawing")
+  click_map(tab, 130.0, 290.0)
+
+  // 200 m at 4% climbs 8 m, though the ground climbs far more.
+  expect headline(tab) == "63 m still to climb."
+  expect places_in(tab, "#map .tunnel").last()?.y == 290.0
+}
+
+test "a line that crosses itself is refused, and the place is ringed" {
+  tab = open_tab("/")
+  for (x, y) in [(600.0, 490.0), (400.0, 300.0), (400.0, 540.0)] { click_map(tab, x, y) }
+  expect headline(tab) == "Refused: the line runs into itself."
+  expect tab.count(css(".collision")) == 1
+}
+
+test "a peg that's too near the last one is refused" {
+  tab = open_tab("/")
+  click_map(tab, 400.0, 450.0)
+  click_map(tab, 430.0, 450.0)
+  expect tab.is_visible("A stretch of track has to be at least 40 m long.")
+  expect tab.count(css(".peg")) == 1
 }

@@ -17,3 +17,12 @@ fn numbers_in(text: Str) -> List<F64> {
 
   spaced.words().list().map(word => word.to_float() else panic("that isn't a number"))
 }
+
+// The place that an element's transform moves it to.
+pub fn position(tab: BrowserTab, selector: Str) -> Point {
+  numbers =
+    numbers_in(tab.attribute(css(selector), "transform") else panic("that has no transform"))
+  point(numbers[0], numbers[1])
+}
+
+pub fn headline(tab: BrowserTab) -> Text { tab.texts(css(".advice strong")).join("") }

@@ -1,0 +1,15 @@
+// What a person does on the map, in its own meters.
+import test_tabs { BrowserTab, css }
+
+pub fn click_map(tab: BrowserTab, x: F64, y: F64) {
+  tab.point_at(css("#map"), x, y)
+  tab.pointer_down()
+  tab.pointer_up()
+}
+
+// An accepted line on Santa Rosa, with dead ends at (850, 400) and (170, 270).
+pub fn draw_two_zigzags(tab: BrowserTab) {
+  click_map(tab, 850.0, 400.0)
+  click_map(tab, 170.0, 270.0)
+  click_map(tab, 820.0, 160.0)
+}

@@ -1,0 +1,12 @@
+/* Its height is fixed, so that a change of words can't move the map under the pointer. */
+.advice {
+  display: flex;
+  align-items: center;
+  gap: 0.5rem;
+  height: 3.75rem;
+  padding-inline: 1rem 0.75rem;
+}
+
+p { flex: 1; margin: 0; line-height: 1.3 }
+strong, span { display: block }
+button { flex: none }

@@ -1,0 +1,42 @@
+// The line as it's drawn on the map.
+import ../drawing/stretches { stretches_of }
+import ../drawing/svg
+import ../rules/alignment { Stub }
+import ../rules/survey { Survey }
+
+pub view Railway(line: Survey) {
+  live pieces = stretches_of(line.rails)
+
+  for i, piece in @pieces key i {
+    match piece.work {
+      :cutting | :embankment => <path
+        class="earthwork {piece.work.name}"
+        d={svg.shape(piece.footprint())}
+      />
+      else => <path class="structure {piece.work.name}" d={svg.line(piece.places())}/>
+    }
+  }
+  for i, piece in @pieces key i {
+    if piece.work == :tunnel { continue }
+    path = svg.line(piece.places())
+    <path class="track" d={path}/>
+    <path
+      class="sleepers"
+      class.level={piece.section is :stub(_)}
+      d={path}
+      stroke-dashoffset={piece.marks[0].along}
+    />
+  }
+  for i, stub in line.stubs key i { <BufferStop stub={stub} number={i + 1}/> }
+  for i, peg in line.plan.pegs key i { <circle class="peg" cx={peg.x} cy={peg.y} r="4.5"/> }
+  if line.verdict is :collides(at) { <circle class="collision" cx={at.x} cy={at.y} r="20"/> }
+}
+
+view BufferStop(stub: Stub, number: Int) {
+  <g class="buffer" transform="translate({svg.pair(stub.buffer())})">
+    <g transform="translate({svg.pair(stub.direction * 6.0)})">
+      <rect x="-7" y="-7" width="14" height="14" rx="3"/>
+      <text>{number}</text>
+    </g>
+  </g>
+}

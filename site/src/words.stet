@@ -1,0 +1,49 @@
+// How the page words its figures and its advice.
+import ./rules/plan { Refusal, least_gap, most_pegs }
+import ./rules/survey { Survey }
+
+pub fn meters(length: Int) -> Text { "{length.with_commas()} m" }
+
+// To the nearest meter.
+pub fn height(millimeters: Int) -> Text { meters((millimeters + 500).floor_div(1000)) }
+
+pub fn percent(gradient: Int) -> Text { "{gradient / 10}.{gradient % 10}%" }
+
+pub fn refusal(reason: Refusal) -> Text {
+  match reason {
+    :too_close => "A stretch of track has to be at least {least_gap.to_fixed(0)} m long."
+    :too_many_pegs => "The surveyor has only {most_pegs} pegs."
+  }
+}
+
+// Where the line stands, and what to do next.
+pub fn advice(line: Survey) -> (Text, Text) {
+  match line.verdict {
+    :unfinished if line.plan.is_blank() => (
+      "Click the map to lay track from the station.",
+      "Climb across the slope, and turn sharply back to make a zigzag.",
+    )
+    :unfinished => progress(line.mine_height - line.rails.end_height(), line.plan.gradient)
+    :too_short(lack) => (
+      "Refused: too short for the climb.",
+      "At {percent(line.plan.gradient)} it needs {meters(lack)} more. Add a zigzag, or drag one wider.",
+    )
+    :collides(_) =>
+      ("Refused: the line runs into itself.", "Drag the tracks apart at the red ring.")
+    :accepted => (
+      "Accepted: {meters(line.rails.length())} of track, with {line.stubs.size.with_noun("zigzag")}.",
+      "Drag the pegs, the track or the buffer stops to improve it.",
+    )
+  }
+}
+
+fn progress(rise_left: Int, gradient: Int) -> (Text, Text) {
+  if rise_left < 500 {
+    return ("The rails are as high as the mine.", "Click the mine to finish.")
+  }
+
+  (
+    "{height(rise_left)} still to climb.",
+    "That takes {meters(rise_left.ceil_div(gradient))} of track. Click the mine to finish.",
+  )
+}
