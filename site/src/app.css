@@ -28,10 +28,15 @@ h1 em { font-size: 0.75em; font-weight: normal }
   padding: 0;
 }
 
-.board {
+.board, aside {
   overflow: hidden;
   border: 1px solid var(--border);
   border-radius: 0.6rem;
   background: var(--card);
   box-shadow: 0 2px 12px rgb(60 35 10 / 0.12);
 }
+
+aside :global(section) { display: grid; grid-template-columns: minmax(0, 1fr); gap: 0.4rem; padding: 0.7rem 1rem }
+aside :global(section + section) { border-top: 1px solid var(--border) }
+aside :global(section > header) { display: flex; align-items: baseline; justify-content: space-between }
+aside :global(h2) { margin: 0; font-size: 1.15rem }

@@ -3,6 +3,7 @@ import widgets/toasts
 import ./rules/mountains { Mountain }
 import ./state/desk
 import ./views/advice { AdviceBar }
+import ./views/bill_panel { BillPanel }
 import ./views/sheet { MapSheet }
 
 view Page() {
@@ -24,6 +25,9 @@ view Page() {
         <AdviceBar/>
         <MapSheet/>
       </div>
+      <aside>
+        <BillPanel charges={desk.line.bill}/>
+      </aside>
     </tabs.Panel>
     <toasts.ToastList/>
   </main>

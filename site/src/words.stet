@@ -7,6 +7,8 @@ pub fn meters(length: Int) -> Text { "{length.with_commas()} m" }
 // To the nearest meter.
 pub fn height(millimeters: Int) -> Text { meters((millimeters + 500).floor_div(1000)) }
 
+pub fn dollars(amount: Int) -> Text { "${amount.with_commas()}" }
+
 pub fn percent(gradient: Int) -> Text { "{gradient / 10}.{gradient % 10}%" }
 
 pub fn refusal(reason: Refusal) -> Text {

@@ -1,0 +1,42 @@
+import test_tabs { css, open_tab }
+import ../acting { click_map, draw_two_zigzags }
+import ../reading { figures }
+
+with test_tabs
+
+test "with no track, there's nothing to pay" {
+  tab = open_tab("/")
+  expect tab.texts(css(".bill tbody tr")) == [
+    "Cuttings 0 m³ $3 $0",
+    "Embankments 0 m³ $2 $0",
+    "Tunnels 0 m $700 $0",
+    "Viaducts 0 m $500 $0",
+    "Rails 0 m $20 $0",
+  ]
+  expect figures(tab, ".total") == [0]
+  tab.click("By section")
+  expect tab.is_visible("No track has been laid yet.")
+}
+
+test "straight up the mountain is a cutting and then a tunnel" {
+  tab = open_tab("/")
+  click_map(tab, 310.0, 250.0)
+
+  // The ground is 12 m above the rails a third of the way along these 300 m.
+  quantities = figures(tab, ".bill td:nth-child(2)")
+  expect quantities[0] > 0 and quantities[1..] == [0, 200, 0, 300]
+}
+
+test "the items that are shown add up to the total that's shown, either way" {
+  tab = open_tab("/")
+  draw_two_zigzags(tab)
+  quantities = figures(tab, ".bill td:nth-child(2)")
+  costs = figures(tab, ".bill td:nth-child(4)")
+  for i, rate in [3, 2, 700, 500, 20] { expect costs[i] == quantities[i] * rate }
+  expect quantities[4] == 2196 and figures(tab, ".total") == [costs.sum()]
+
+  tab.click("By section")
+  expect tab.texts(css(".bill td:nth-child(1)"))
+    == ["Leg 1", "Dead end 1", "Leg 2", "Dead end 2", "Leg 3"]
+  expect figures(tab, ".bill td:nth-child(2)").sum() == costs.sum()
+}
