@@ -13,6 +13,7 @@
   --paper: #fffaf0;
   --livery: #b3301c;
   --level: #ffc93c;
+  --wagon: #d9954a;
 }
 
 /* Each kind of work has one color, wherever it's shown. */
@@ -21,3 +22,7 @@
 .tunnel { --work: #6d3fa0 }
 .viaduct { --work: #2f74d0 }
 .rails { --work: var(--foreground) }
+
+.vicuna { --paint: #c8351f }
+.puma { --paint: #23804c }
+.condor { --paint: #2a5db0 }

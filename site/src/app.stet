@@ -5,6 +5,7 @@ import ./state/desk
 import ./views/advice { AdviceBar }
 import ./views/bill_panel { BillPanel }
 import ./views/sheet { MapSheet }
+import ./views/train_panel { TrainPanel }
 
 view Page() {
   <main>
@@ -26,6 +27,7 @@ view Page() {
         <MapSheet/>
       </div>
       <aside>
+        <TrainPanel line={desk.line}/>
         <BillPanel charges={desk.line.bill}/>
       </aside>
     </tabs.Panel>

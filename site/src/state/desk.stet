@@ -8,10 +8,17 @@ import ../words
 pub var mountain = Mountain.santa_rosa
 var plans = Map<Mountain, Plan>()
 
-pub live current = @plans.get(@mountain) else Plan { mountain: @mountain }
+// What's shown during a drag. It replaces the kept plan only when the drag ends.
+var draft: Plan? = none
+
+live kept = @plans.get(@mountain) else Plan { mountain: @mountain }
+pub live current = @draft else @kept
 pub live line = Survey(@current)
 
-pub fn open(chosen: Mountain) { @mountain = chosen }
+pub fn open(chosen: Mountain) {
+  drop_draft()
+  @mountain = chosen
+}
 
 pub fn make(change: Change) {
   changed = @current.after(change) catch refusal {
@@ -19,5 +26,19 @@ pub fn make(change: Change) {
     return
   }
 
+  keep(changed)
+}
+
+// A change that's refused leaves the draft where it was last allowed, and returns false.
+pub fn try_out(change: Change) -> ignorable Bool {
+  @draft = @current.after(change) catch _ { return false }
+  true
+}
+
+pub fn keep_draft() { keep(@current) }
+pub fn drop_draft() { @draft = none }
+
+fn keep(changed: Plan) {
   @plans[@mountain] = changed
+  drop_draft()
 }

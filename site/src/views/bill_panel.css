@@ -3,7 +3,9 @@
 .bill :global([role="tablist"]) { border: 0; box-shadow: none; margin: 0 }
 .bill :global([role="tab"]) { min-height: 0; height: auto; padding-block: 0.2rem }
 
-.items { margin: 0; padding: 0; --background: var(--card) }
+.items { margin: 0; padding: 0 }
+.items :global(tr) { --row-background: var(--card) }
+.items :global(th) { background: var(--card) }
 .items :global(:is(th, td)) { height: auto; padding: 0.2rem 0.25rem; white-space: nowrap }
 
 .key::before {

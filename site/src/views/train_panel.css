@@ -1,0 +1,14 @@
+svg { width: 100%; height: 2.1rem }
+.rail { stroke: var(--muted-foreground); stroke-width: 0.5 }
+
+.limit {
+  display: grid;
+  grid-template-columns: 6.5rem minmax(0, 1fr) 2.75rem 3.9rem;
+  align-items: center;
+  gap: 0.35rem;
+  white-space: nowrap;
+}
+
+input { width: 100%; margin: 0 }
+.reading { font-variant-numeric: tabular-nums; text-align: end }
+.badge { justify-content: center; width: 100% }

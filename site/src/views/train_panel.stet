@@ -1,0 +1,100 @@
+// The train that the line can take, and the things that limit it.
+import ../rules/alignment { Stub }
+import ../rules/survey { Survey }
+import ../rules/track { Gradient, longest_stub, shortest_stub }
+import ../rules/train { Engine, train_length, wagon_length, wagons_pulled, wagons_that_fit }
+import ../state/desk
+import ../words
+import ./rolling_stock { Locomotive, Wagon }
+
+pub view TrainPanel(line: Survey) {
+  engine = line.plan.mountain.engine
+  wagons = if line.plan.is_blank() { 0 } else { line.wagons }
+
+  <section class="consist" aria-label="The train">
+    <header>
+      <h2>"The train"</h2>
+      <strong>
+        "{engine.title} and {wagons.with_noun("wagon")}, {words.meters(train_length(engine, wagons))}"
+      </strong>
+    </header>
+    <TrainPicture engine={engine} wagons={wagons}/>
+    <GradientLimit line={line}/>
+    for i, stub in line.stubs key i {
+      <StubLimit number={i + 1} stub={stub} engine={engine} wagons={wagons}/>
+    }
+  </section>
+}
+
+view TrainPicture(engine: Engine, wagons: Int) {
+  width = max(train_length(engine, wagons), 110)
+
+  <svg viewBox="0 -10 {width} 11" preserveAspectRatio="xMinYMax" aria-hidden="true">
+    <path class="rail" d="M0 .4H{width}"/>
+    <g transform="translate({engine.length / 2} 0) scale(-1 1)"><Locomotive engine={engine}/></g>
+    for i in 0..wagons {
+      <g transform="translate({train_length(engine, i) + wagon_length / 2} 0)"><Wagon/></g>
+    }
+  </svg>
+}
+
+view GradientLimit(line: Survey) {
+  // Until there's some track, the posted gradient is the best guide to how steep it will be.
+  climb = if line.plan.is_blank() { Int(line.plan.gradient) } else { line.rails.steepest_climb() }
+  pulled = wagons_pulled(line.plan.mountain.engine, climb)
+
+  <Limit
+    label="Posted gradient"
+    reading={words.percent(line.plan.gradient)}
+    allows="pulls {pulled}"
+    is_binding={pulled == line.wagons}
+    setting={line.plan.gradient}
+    min="20"
+    max="60"
+    on.slide={if Gradient.of(value) is some(gradient) { desk.try_out(:set_gradient(gradient)) }}
+  />
+  if climb < line.plan.gradient {
+    <small class="muted">"The steepest climb is only {words.percent(climb)}."</small>
+  }
+}
+
+view StubLimit(number: Int, stub: Stub, engine: Engine, wagons: Int) {
+  room = wagons_that_fit(engine, stub.length)
+
+  <Limit
+    label="Dead end {number}"
+    reading={words.meters(stub.length)}
+    allows="fits {room}"
+    is_binding={room == wagons}
+    setting={stub.length}
+    min={shortest_stub}
+    max={longest_stub}
+    on.slide={desk.try_out(:set_stub(stub.peg, stub.length_near(value)))}
+  />
+}
+
+// A slider, and how many wagons it allows. A limit is binding if the train is as long as it allows.
+view Limit(
+  label: Str,
+  reading: Str,
+  allows: Str,
+  is_binding: Bool,
+  setting: Int,
+  on.slide: Int,
+  ...input,
+) {
+  <div class="limit">
+    <span>{label}</span>
+    <input
+      type="range"
+      ...
+      aria-label={label}
+      aria-valuetext={reading}
+      value={setting}
+      on.input={on.slide(value)}
+      on.change={desk.keep_draft()}
+    />
+    <span class="reading">{reading}</span>
+    <span class="badge" class.warning={is_binding}>{allows}</span>
+  </div>
+}

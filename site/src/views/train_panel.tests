@@ -1,0 +1,42 @@
+import test_tabs { css, open_tab }
+import ../acting { click_map, draw_two_zigzags }
+
+with test_tabs
+
+test "the train grows with its shortest dead end, until the engine can pull no more" {
+  tab = open_tab("/")
+  expect tab.texts(css(".limit")) == ["Posted gradient 4.0% pulls 7"]
+  draw_two_zigzags(tab)
+  expect tab.is_visible("Vicuña and 3 wagons, 52 m")
+
+  tab.type("Dead end 1", "130")
+  expect tab.is_visible("Vicuña and 3 wagons, 52 m")
+  tab.type("Dead end 2", "87")
+  expect tab.texts(css(".limit"))
+    == ["Posted gradient 4.0% pulls 7", "Dead end 1 130 m fits 9", "Dead end 2 87 m fits 5"]
+  expect tab.texts(css(".limit .warning")) == ["fits 5"] and tab.count(css(".consist .wagon")) == 5
+
+  tab.type("Dead end 2", "130")
+  expect tab.is_visible("Vicuña and 7 wagons, 100 m")
+  tab.type("Posted gradient", "60")
+  expect tab.texts(css(".limit .warning")) == ["pulls 3"] and tab.count(css(".consist .wagon")) == 3
+}
+
+test "an accepted line is refused once too gentle a gradient is posted" {
+  tab = open_tab("/")
+  draw_two_zigzags(tab)
+
+  // Its legs have 2,076 m in which to climb 71.39 m, which is 3.44%.
+  tab.type("Posted gradient", "35")
+  expect tab.has_text(css(".advice"), "Accepted")
+  tab.type("Posted gradient", "34")
+  expect tab.has_text(css(".advice"), "At 3.4% it needs 24 m more.")
+}
+
+test "a dead end's slider stops where the map does" {
+  tab = open_tab("/")
+  click_map(tab, 930.0, 460.0)
+  click_map(tab, 130.0, 430.0)
+  tab.type("Dead end 1", "200")
+  expect tab.is_visible("70 m") and tab.value("Dead end 1") == "70"
+}
