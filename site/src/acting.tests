@@ -13,3 +13,16 @@ pub fn draw_two_zigzags(tab: BrowserTab) {
   click_map(tab, 170.0, 270.0)
   click_map(tab, 820.0, 160.0)
 }
+
+// Presses at the first place, and moves through the others without letting go.
+pub fn hold_and_move(tab: BrowserTab, places: [(F64, F64)]) {
+  for i, (x, y) in places {
+    tab.point_at(css("#map"), x, y)
+    if i == 0 { tab.pointer_down() }
+  }
+}
+
+pub fn drag_map(tab: BrowserTab, places: [(F64, F64)]) {
+  hold_and_move(tab, places)
+  tab.pointer_up()
+}

@@ -23,7 +23,7 @@ test "clicks lay a line, with a dead end at each sharp turn" {
   // The legs are about 725, 692 and 659 m long, and each dead end is 60 m.
   expect headline(tab) == "Accepted: 2,196 m of track, with 2 zigzags."
   expect tab.count(css(".peg")) == 2 and tab.texts(css(".buffer")) == ["1", "2"]
-  expect position(tab, ".buffer + .buffer").x.is_near(110.0, 1.0)
+  expect position(tab, ".buffer + .buffer").x.is_near(104.0, 1.0)
 }
 
 test "a line straight up the mountain is refused, and can be drawn on" {

@@ -31,3 +31,7 @@ pub fn headline(tab: BrowserTab) -> Text { tab.texts(css(".advice strong")).join
 pub fn figures(tab: BrowserTab, selector: Str) -> List<Int> {
   tab.texts(css(selector)).map(text => numbers_in(text.replace(",", ""))[0].to_int_clamped())
 }
+
+pub fn has_peg(tab: BrowserTab, x: Int, y: Int) -> Bool {
+  tab.count(css(".peg[cx='{x}'][cy='{y}']")) == 1
+}

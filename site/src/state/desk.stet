@@ -11,12 +11,17 @@ var plans = Map<Mountain, Plan>()
 // What's shown during a drag. It replaces the kept plan only when the drag ends.
 var draft: Plan? = none
 
+pub var selected: Int? = none
+
+// This goes up each time the desk is settled, so a gesture can tell that it has been interrupted.
+pub var edition = 0
+
 live kept = @plans.get(@mountain) else Plan { mountain: @mountain }
 pub live current = @draft else @kept
 pub live line = Survey(@current)
 
 pub fn open(chosen: Mountain) {
-  drop_draft()
+  settle()
   @mountain = chosen
 }
 
@@ -36,9 +41,17 @@ pub fn try_out(change: Change) -> ignorable Bool {
 }
 
 pub fn keep_draft() { keep(@current) }
-pub fn drop_draft() { @draft = none }
+
+pub fn select(peg: Int) { @selected = peg }
+
+// Drops whatever is half done.
+pub fn settle() {
+  @draft = none
+  @selected = none
+  @edition += 1
+}
 
 fn keep(changed: Plan) {
   @plans[@mountain] = changed
-  drop_draft()
+  settle()
 }

@@ -1,15 +1,94 @@
 // What the pointer does on the map.
-import ../rules/geometry { distance, map_width, point }
+import extra/gestures
+import ../rules/geometry { Point, distance, map_width, point }
+import ../rules/picking { Target, handle_of, is_at_mine, target_at }
 import ./desk
 
-const mine_radius = 30.0
+// A line that's drawn freehand gets a peg each time the pointer is this many meters from the last.
+const freehand_step = 70.0
 
-pub fn click(event: PointerEvent) {
-  at = point(event.x, event.y) * (F64(map_width) / event.width)
-  if desk.current.is_joined { return }
-  if distance(at, desk.mountain.mine()) <= mine_radius {
-    desk.make(:set_joined(true))
-  } else {
-    desk.make(:insert(desk.current.pegs.size, at))
+// `edition` is the desk's when the press began.
+data Press { target: Target, from: Point, edition: Int }
+
+var pointers = gestures.Pointers.new()
+var press: Press? = none
+
+// A press is void once something else has changed the plan, since its peg may have gone.
+live held = if @press?.edition == desk.edition { @press } else { none }
+
+fn place_of(event: PointerEvent) -> Point { point(event.x, event.y) * meters_a_pixel(event) }
+
+fn meters_a_pixel(event: PointerEvent) -> F64 { F64(map_width) / event.width }
+
+fn target_of(event: PointerEvent) -> Target {
+  pixels = if event.touch { 16.0 } else { 12.0 }
+  target_at(desk.current, place_of(event), pixels * meters_a_pixel(event))
+}
+
+pub fn down(event: PointerEvent) {
+  if event.button != 0 { return }
+  @pointers.press(event)
+  if @pointers.count() > 1 { return let_go() }
+  @press = Press { target: target_of(event), from: place_of(event), edition: desk.edition }
+}
+
+pub fn move(event: PointerEvent) {
+  if @pointers.move(event) is none { return }
+  if @held is some(held) { drag(held, place_of(event)) }
+}
+
+pub fn up(event: PointerEvent) {
+  is_tap = @pointers.lift(event)
+  ended = @held else return
+  @press = none
+  if is_tap { return tap(ended.target, ended.from) }
+
+  if ended.target is :ground | :mine and is_at_mine(desk.current, place_of(event)) {
+    desk.try_out(:set_joined(true))
   }
+
+  desk.keep_draft()
+}
+
+pub fn cancel(event: PointerEvent) {
+  @pointers.cancel(event)
+  let_go()
+}
+
+fn let_go() {
+  @press = none
+  desk.settle()
+}
+
+pub fn tap(target: Target, at: Point) {
+  match target {
+    :peg(peg) => desk.select(peg)
+    :track(peg) => desk.make(:insert(peg, at))
+    :mine => desk.make(:set_joined(true))
+    :ground if not desk.current.is_joined => desk.make(:insert(desk.current.pegs.size, at))
+    :ground | :buffer(_) => desk.settle()
+  }
+}
+
+fn drag(began: Press, at: Point) {
+  match began.target {
+    :peg(peg) => desk.try_out(:move(peg, at))
+    :buffer(stub) => {
+      pulled = (at - handle_of(stub)).dot(stub.direction).round().to_int_clamped()
+      desk.try_out(:set_stub(stub.peg, stub.length_near(stub.length + pulled)))
+    }
+    :track(peg) => if desk.try_out(:insert(peg, at)) {
+      @press = Press { ..began, target: :peg(peg) }
+    }
+    :ground => continue_stroke(at)
+    :mine => {}
+  }
+}
+
+fn continue_stroke(at: Point) {
+  if desk.current.is_joined or distance(at, desk.current.railhead()) < freehand_step { return }
+
+  // The stroke leaves room for the last stretch, so that it can always be joined to the mine.
+  if distance(at, desk.mountain.mine()) < freehand_step { return }
+  desk.try_out(:insert(desk.current.pegs.size, at))
 }

@@ -15,7 +15,9 @@ pub view AdviceBar() {
       </strong>
       <span class="muted">{detail}</span>
     </p>
-    if desk.current.is_joined {
+    if desk.selected is some(peg) {
+      <button on.click={desk.make(:remove(peg))}>"Remove peg"</button>
+    } else if desk.current.is_joined {
       <button on.click={desk.make(:set_joined(false))}>"Keep drawing"</button>
     } else if not desk.current.is_blank() {
       <button on.click={desk.make(:set_joined(true))}>"Join to the mine"</button>

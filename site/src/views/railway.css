@@ -10,6 +10,7 @@ path { fill: none; stroke-linejoin: round }
 .sleepers.level { stroke: var(--level); stroke-dasharray: none }
 
 .peg { fill: var(--paper); stroke: var(--ink); stroke-width: 1.8 }
+.peg.selected { r: 7px; fill: #2f74d0; stroke: var(--paper); stroke-width: 2.5 }
 
 .buffer rect { fill: var(--level); stroke: var(--ink); stroke-width: 1.6 }
 .buffer text { font: bold 10px var(--font-sans); fill: var(--ink); text-anchor: middle; dominant-baseline: central }

@@ -2,9 +2,10 @@
 import ../drawing/stretches { stretches_of }
 import ../drawing/svg
 import ../rules/alignment { Stub }
+import ../rules/picking { handle_of }
 import ../rules/survey { Survey }
 
-pub view Railway(line: Survey) {
+pub view Railway(line: Survey, selected: Int?) {
   live pieces = stretches_of(line.rails)
 
   for i, piece in @pieces key i {
@@ -28,15 +29,15 @@ pub view Railway(line: Survey) {
     />
   }
   for i, stub in line.stubs key i { <BufferStop stub={stub} number={i + 1}/> }
-  for i, peg in line.plan.pegs key i { <circle class="peg" cx={peg.x} cy={peg.y} r="4.5"/> }
+  for i, peg in line.plan.pegs key i {
+    <circle class="peg" class.selected={selected == i} cx={peg.x} cy={peg.y} r="4.5"/>
+  }
   if line.verdict is :collides(at) { <circle class="collision" cx={at.x} cy={at.y} r="20"/> }
 }
 
 view BufferStop(stub: Stub, number: Int) {
-  <g class="buffer" transform="translate({svg.pair(stub.buffer())})">
-    <g transform="translate({svg.pair(stub.direction * 6.0)})">
-      <rect x="-7" y="-7" width="14" height="14" rx="3"/>
-      <text>{number}</text>
-    </g>
+  <g class="buffer" transform="translate({svg.pair(handle_of(stub))})">
+    <rect x="-7" y="-7" width="14" height="14" rx="3"/>
+    <text>{number}</text>
   </g>
 }

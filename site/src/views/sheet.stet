@@ -18,9 +18,12 @@ pub view MapSheet() {
       role="application"
       aria-label="Contour map"
       tabindex="0"
-      on.pointerup={pointer.click(event)}
+      on.pointerdown={pointer.down(event)}
+      on.pointermove={pointer.move(event)}
+      on.pointerup={pointer.up(event)}
+      on.pointercancel={pointer.cancel(event)}
     >
-      <Railway line={desk.line}/>
+      <Railway line={desk.line} selected={desk.selected}/>
       <Landmarks mountain={desk.mountain}/>
     </svg>
   </div>

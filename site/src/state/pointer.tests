@@ -1,0 +1,68 @@
+import test_tabs { css, open_tab }
+import ../acting { click_map, drag_map, draw_two_zigzags, hold_and_move }
+import ../reading { figures, has_peg, headline }
+
+with test_tabs
+
+test "the bill follows a peg while it's dragged" {
+  tab = open_tab("/")
+  draw_two_zigzags(tab)
+  before = figures(tab, ".total")
+  hold_and_move(tab, [(850.0, 400.0), (880.0, 430.0)])
+  expect has_peg(tab, 880, 430) and figures(tab, ".total") != before
+
+  tab.pointer_up()
+  tab.point_at(css("#map"), 700.0, 500.0)
+  expect has_peg(tab, 880, 430) and tab.count(css(".peg")) == 2
+}
+
+test "a peg that's dragged onto its neighbor stays where it was last allowed" {
+  tab = open_tab("/")
+  draw_two_zigzags(tab)
+  drag_map(tab, [(850.0, 400.0), (500.0, 400.0), (175.0, 275.0)])
+  expect has_peg(tab, 500, 400)
+}
+
+test "dragging a buffer stop lengthens its dead end" {
+  tab = open_tab("/")
+  draw_two_zigzags(tab)
+  drag_map(tab, [(104.0, 270.0), (64.0, 280.0)])
+  expect tab.value("Dead end 2") == "100" and tab.value("Dead end 1") == "60"
+}
+
+test "dragging the track bends it at a new peg, which can be removed again" {
+  tab = open_tab("/")
+  draw_two_zigzags(tab)
+  before = headline(tab)
+  drag_map(tab, [(510.0, 335.0), (510.0, 350.0), (500.0, 365.0)])
+  expect has_peg(tab, 500, 365) and tab.count(css(".peg")) == 3 and tab.count(css(".buffer")) == 2
+
+  click_map(tab, 500.0, 365.0)
+  tab.click("Remove peg")
+  expect tab.count(css(".peg")) == 2 and headline(tab) == before
+}
+
+test "a second click in the same place selects the peg, and doesn't lay another" {
+  tab = open_tab("/")
+  click_map(tab, 500.0, 450.0)
+  click_map(tab, 500.0, 450.0)
+  expect tab.count(css(".peg")) == 1 and tab.count(css(".peg.selected")) == 1
+}
+
+test "a whole line can be drawn in one stroke" {
+  tab = open_tab("/")
+  drag_map(tab, [
+    (130.0, 490.0), (850.0, 400.0), (840.0, 398.0), (170.0, 270.0), (790.0, 165.0), (820.0, 160.0),
+  ])
+  expect headline(tab) == "Accepted: 2,196 m of track, with 2 zigzags."
+}
+
+test "a touch that's interrupted puts its peg back" {
+  tab = open_tab("/")
+  draw_two_zigzags(tab)
+  tab.finger_down(css("#map"), 850.0, 400.0)
+  tab.finger_move(css("#map"), 700.0, 450.0)
+  expect not has_peg(tab, 850, 400)
+  tab.cancel_touch()
+  expect has_peg(tab, 850, 400)
+}
