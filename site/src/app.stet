@@ -5,6 +5,7 @@ import ./state/desk
 import ./views/advice { AdviceBar }
 import ./views/bill_panel { BillPanel }
 import ./views/sheet { MapSheet }
+import ./views/toolbar { Toolbar }
 import ./views/train_panel { TrainPanel }
 
 view Page() {
@@ -20,6 +21,7 @@ view Page() {
       >
         view label(choice) { {choice.title} }
       </tabs.Tabs>
+      <Toolbar/>
     </header>
     <tabs.Panel id="mountains" class="workspace">
       <div class="board">

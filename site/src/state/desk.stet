@@ -1,12 +1,20 @@
-// The plans on the drawing board, one for each mountain.
+// The plans on the drawing board, one for each mountain. They're saved in the browser.
+import json { Json }
+import storage
+import extra/undo { History }
 import widgets/toasts
 import ../rules/mountains { Mountain }
 import ../rules/plan { Change, Plan }
 import ../rules/survey { Survey }
 import ../words
 
-pub var mountain = Mountain.santa_rosa
-var plans = Map<Mountain, Plan>()
+// The plan that was changed most recently is last.
+data Drawer is Json { plans: List<Plan> = [] }
+
+live drawer = storage.slot("zigzag.plans", Drawer {}, on.outside_change: start_afresh())
+
+pub var mountain = @drawer.value.plans.last()?.mountain else Mountain.santa_rosa
+var histories = Map<Mountain, History<Plan>>()
 
 // What's shown during a drag. It replaces the kept plan only when the drag ends.
 var draft: Plan? = none
@@ -16,9 +24,13 @@ pub var selected: Int? = none
 // This goes up each time the desk is settled, so a gesture can tell that it has been interrupted.
 pub var edition = 0
 
-live kept = @plans.get(@mountain) else Plan { mountain: @mountain }
+live kept = @drawer.value.plans.first_where(saved => saved.mountain == @mountain)
+  else Plan { mountain: @mountain }
+
 pub live current = @draft else @kept
 pub live line = Survey(@current)
+pub live can_undo = @histories.get(@mountain)?.can_undo() else false
+pub live can_redo = @histories.get(@mountain)?.can_redo() else false
 
 pub fn open(chosen: Mountain) {
   settle()
@@ -51,7 +63,38 @@ pub fn settle() {
   @edition += 1
 }
 
+pub fn go_back() {
+  var restored = copy @kept
+  if edit @histories.get(@mountain) is some(history) { history.undo(edit restored) }
+  save(restored)
+}
+
+pub fn go_forward() {
+  var restored = copy @kept
+  if edit @histories.get(@mountain) is some(history) { history.redo(edit restored) }
+  save(restored)
+}
+
 fn keep(changed: Plan) {
-  @plans[@mountain] = changed
+  before = @kept
+  if changed != before {
+    @histories.get_or_insert(@mountain, History<Plan>.new()).record(before)
+  }
+
+  save(changed)
+}
+
+fn save(changed: Plan) {
+  settle()
+  if changed == @kept { return }
+  @drawer.change(it => {
+    it.plans.retain(saved => saved.mountain != changed.mountain)
+    it.plans.push(changed)
+  })
+}
+
+// Another tab has saved, and Undo mustn't erase its work.
+fn start_afresh() {
+  @histories.clear()
   settle()
 }

@@ -1,0 +1,62 @@
+import test_tabs { css, open_blank_tab, open_tab }
+import ../acting { click_map, drag_map, draw_two_zigzags, hold_and_move }
+import ../reading { has_peg }
+
+with test_tabs
+
+test "a whole drag is one step to undo, and so are a slide and Clear" {
+  tab = open_tab("/")
+  expect tab.is_disabled("Undo") and tab.is_disabled("Redo") and tab.is_disabled("Clear")
+  draw_two_zigzags(tab)
+  drag_map(tab, [(850.0, 400.0), (860.0, 420.0), (880.0, 430.0)])
+  tab.type("Dead end 1", "90")
+  tab.click("Clear")
+  expect tab.count(css(".peg")) == 0
+
+  tab.click("Undo")
+  expect tab.value("Dead end 1") == "90"
+  tab.click("Undo")
+  expect tab.value("Dead end 1") == "60" and has_peg(tab, 880, 430)
+  tab.click("Undo")
+  expect has_peg(tab, 850, 400)
+  tab.click("Redo")
+  expect has_peg(tab, 880, 430)
+}
+
+test "each mountain keeps its own line and history, and the lines outlast a reload" {
+  tab = open_tab("/")
+  click_map(tab, 500.0, 450.0)
+  tab.click("Infiernillo")
+  expect tab.count(css(".peg")) == 0 and tab.is_disabled("Undo")
+  click_map(tab, 300.0, 460.0)
+
+  tab.reload()
+  expect has_peg(tab, 300, 460)
+  tab.click("Santa Rosa")
+  expect has_peg(tab, 500, 450)
+}
+
+test "another tab's change ends a drag here, and can't be undone from here" {
+  tab = open_tab("/")
+  draw_two_zigzags(tab)
+  other = open_tab("/")
+  hold_and_move(tab, [(850.0, 400.0), (880.0, 430.0)])
+  other.click("Clear")
+  tab.point_at(css("#map"), 700.0, 450.0)
+  tab.pointer_up()
+  expect tab.count(css(".peg")) == 0 and other.count(css(".peg")) == 0 and tab.is_disabled("Undo")
+}
+
+test "saved text that posts too steep a gradient is ignored" {
+  tab = open_blank_tab()
+  tab.store(:local, "zigzag.plans", `{"plans":[{"mountain":"santa_rosa","gradient":200}]}`)
+  tab.visit("/")
+  expect tab.value("Posted gradient") == "40"
+}
+
+test "drawing goes on when the browser has no room to save" {
+  tab = open_tab("/")
+  tab.set_storage_full(true)
+  draw_two_zigzags(tab)
+  expect tab.count(css(".peg")) == 2
+}

@@ -1,0 +1,16 @@
+import icons { Icon }
+import ../state/desk
+
+pub view Toolbar() {
+  <div class="tools">
+    <button class="ghost" disabled={not desk.can_undo} on.click={desk.go_back()}>
+      <Icon name={icons.undo_2}/><span>"Undo"</span>
+    </button>
+    <button class="ghost" disabled={not desk.can_redo} on.click={desk.go_forward()}>
+      <Icon name={icons.redo_2}/><span>"Redo"</span>
+    </button>
+    <button class="ghost" disabled={desk.current.is_blank()} on.click={desk.make(:clear)}>
+      <Icon name={icons.eraser}/><span>"Clear"</span>
+    </button>
+  </div>
+}
