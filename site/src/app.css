@@ -1,6 +1,7 @@
 /* On a wide screen, the board is as large as it can be without scrolling. */
 main {
   --sidebar: 22.5rem;
+  --strip-height: 9.75rem;
   max-width: max(68rem, (100dvh - 18rem) * 1000 / 580 + var(--sidebar) + 3rem);
   margin-inline: auto;
   padding: 0 1rem 0.75rem;

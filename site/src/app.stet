@@ -4,6 +4,7 @@ import ./rules/mountains { Mountain }
 import ./state/desk
 import ./views/advice { AdviceBar }
 import ./views/bill_panel { BillPanel }
+import ./views/long_section { LongSection }
 import ./views/sheet { MapSheet }
 import ./views/toolbar { Toolbar }
 import ./views/train_panel { TrainPanel }
@@ -27,6 +28,7 @@ view Page() {
       <div class="board">
         <AdviceBar/>
         <MapSheet/>
+        <LongSection line={desk.line}/>
       </div>
       <aside>
         <TrainPanel line={desk.line}/>

@@ -1,0 +1,24 @@
+.long-section { height: var(--strip-height); padding: 0.9rem 1.1rem 1.4rem 3rem }
+
+.chart { display: block; width: 100%; height: 100%; overflow: visible }
+
+line { stroke: var(--border) }
+circle { fill: var(--livery); stroke: var(--card); stroke-width: 1.5 }
+
+text { font-size: 0.7rem; fill: var(--muted-foreground) }
+.altitude { text-anchor: end; dominant-baseline: central }
+.distance { text-anchor: middle }
+.goal { font: bold 0.8rem var(--font-heading); fill: var(--foreground); text-anchor: end }
+
+.ground { fill: light-dark(#e9d8b2, #54452f) }
+.work { fill: var(--work); fill-opacity: 0.85 }
+
+.grade {
+  fill: none;
+  stroke: var(--foreground);
+  stroke-width: 1.5;
+  vector-effect: non-scaling-stroke;
+}
+
+.grade.level { stroke: #e6a100; stroke-width: 3.5 }
+.grade.to-come { stroke: var(--muted-foreground); stroke-dasharray: 1 5; stroke-linecap: round }
