@@ -9,6 +9,10 @@ pub fn height(millimeters: Int) -> Text { meters((millimeters + 500).floor_div(1
 
 pub fn dollars(amount: Int) -> Text { "${amount.with_commas()}" }
 
+pub fn dollars_more(change: Int) -> Text {
+  if change < 0 { "−{dollars(-change)}" } else { "+{dollars(change)}" }
+}
+
 pub fn percent(gradient: Int) -> Text { "{gradient / 10}.{gradient % 10}%" }
 
 pub fn refusal(reason: Refusal) -> Text {
@@ -23,7 +27,7 @@ pub fn advice(line: Survey) -> (Text, Text) {
   match line.verdict {
     :unfinished if line.plan.is_blank() => (
       "Click the map to lay track from the station.",
-      "Climb across the slope, and turn sharply back to make a zigzag.",
+      "The blue dots climb with no digging. Turn sharply back to make a zigzag.",
     )
     :unfinished => progress(line.mine_height - line.rails.end_height(), line.plan.gradient)
     :too_short(lack) => (

@@ -13,6 +13,15 @@ data Press { target: Target, from: Point, edition: Int }
 var pointers = gestures.Pointers.new()
 var press: Press? = none
 
+// Where the pointer is resting, and how many meters it may miss by.
+var resting: (Point, F64)? = none
+
+pub live aim = if @resting is some((at, radius)) {
+  some((target_at(desk.current, at, radius), at))
+} else {
+  none
+}
+
 // A press is void once something else has changed the plan, since its peg may have gone.
 live held = if @press?.edition == desk.edition { @press } else { none }
 
@@ -20,20 +29,23 @@ fn place_of(event: PointerEvent) -> Point { point(event.x, event.y) * meters_a_p
 
 fn meters_a_pixel(event: PointerEvent) -> F64 { F64(map_width) / event.width }
 
-fn target_of(event: PointerEvent) -> Target {
+fn radius_of(event: PointerEvent) -> F64 {
   pixels = if event.touch { 16.0 } else { 12.0 }
-  target_at(desk.current, place_of(event), pixels * meters_a_pixel(event))
+  pixels * meters_a_pixel(event)
 }
 
 pub fn down(event: PointerEvent) {
   if event.button != 0 { return }
   @pointers.press(event)
   if @pointers.count() > 1 { return let_go() }
-  @press = Press { target: target_of(event), from: place_of(event), edition: desk.edition }
+  target = target_at(desk.current, place_of(event), radius_of(event))
+  @press = Press { target, from: place_of(event), edition: desk.edition }
 }
 
 pub fn move(event: PointerEvent) {
+  if @pointers.count() == 0 { @resting = (place_of(event), radius_of(event)) }
   if @pointers.move(event) is none { return }
+  @resting = none
   if @held is some(held) { drag(held, place_of(event)) }
 }
 
@@ -49,6 +61,8 @@ pub fn up(event: PointerEvent) {
 
   desk.keep_draft()
 }
+
+pub fn leave() { @resting = none }
 
 pub fn cancel(event: PointerEvent) {
   @pointers.cancel(event)

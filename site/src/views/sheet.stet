@@ -2,9 +2,17 @@
 import ../rules/geometry { map_height, map_width }
 import ../state/desk
 import ../state/pointer
+import ./hints { Guides, NextStretch }
 import ./landmarks { Landmarks }
 import ./landscape { Landscape }
 import ./railway { Railway }
+
+live cursor: Literal = match pointer.aim {
+  some((:peg(_) | :buffer(_) | :track(_), _)) => "grab"
+  _ if desk.current.is_joined => "default"
+  some((:mine, _)) => "pointer"
+  else => "crosshair"
+}
 
 pub view MapSheet() {
   <div class="sheet">
@@ -18,13 +26,19 @@ pub view MapSheet() {
       role="application"
       aria-label="Contour map"
       tabindex="0"
+      style.cursor={@cursor}
       on.pointerdown={pointer.down(event)}
       on.pointermove={pointer.move(event)}
       on.pointerup={pointer.up(event)}
+      on.pointerleave={pointer.leave()}
       on.pointercancel={pointer.cancel(event)}
     >
+      <Guides line={desk.line}/>
       <Railway line={desk.line} selected={desk.selected}/>
       <Landmarks mountain={desk.mountain}/>
+      if pointer.aim is some((:ground, at)) and not desk.current.is_joined {
+        <NextStretch line={desk.line} to={at}/>
+      }
     </svg>
   </div>
 }
