@@ -27,7 +27,7 @@ pub fn advice(line: Survey) -> (Text, Text) {
   match line.verdict {
     :unfinished if line.plan.is_blank() => (
       "Click the map to lay track from the station.",
-      "The blue dots climb with no digging. Turn sharply back to make a zigzag.",
+      "The blue dots climb with little digging. Turn sharply back to make a zigzag.",
     )
     :unfinished => progress(line.mine_height - line.rails.end_height(), line.plan.gradient)
     :too_short(lack) => (

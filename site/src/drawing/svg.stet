@@ -11,6 +11,9 @@ pub fn shape(places: [Point]) -> Text {
   if places.is_empty() { "" } else { "{line(places)}Z" }
 }
 
+// These show as dots if the stroke has round caps.
+pub fn dots(places: [Point]) -> Text { places.map(at => "M{pair(at)}Z").join("") }
+
 // A transform that puts something at a place, with its x axis pointing in a direction.
 pub fn placed(at: Point, direction: Point) -> Text {
   "translate({pair(at)}) rotate({direction.y.atan2(direction.x).to_degrees().to_fixed(1)})"

@@ -14,3 +14,9 @@ test "track that follows a guide stays within a meter and a half of the ground" 
 test "a finished line needs no guides" {
   expect guides_for(Survey(Plan { mountain: :nevado, is_joined: true })).is_empty()
 }
+
+test "a guide crosses the gorge, with a gap where it would need a viaduct" {
+  pegs = [plan.Peg { x: 850, y: 400 }, plan.Peg { x: 420, y: 330 }]
+  guide = guides_for(Survey(Plan { mountain: :infiernillo, pegs }))[0]
+  expect guide.any(at => at.x > 800.0) and not guide.any(at => 590.0 < at.x < 605.0)
+}

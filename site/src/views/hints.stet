@@ -6,7 +6,7 @@ import ../rules/survey { Survey }
 import ../words
 
 pub view Guides(line: Survey) {
-  for i, guide in guides_for(line) key i { <path class="guide" d={svg.line(guide)}/> }
+  for i, guide in guides_for(line) key i { <path class="guide" d={svg.dots(guide)}/> }
 }
 
 // The track that a click would lay, and what it would add to the bill.
