@@ -4,8 +4,16 @@ import ../rules/geometry { Point }
 import ../rules/profile { Profile }
 import ../rules/track { Section }
 
-// A post, with the length of track before it and the altitudes of its ground and rails, in meters.
-pub data Mark { at: Point, along: F64, ground: F64, rails: F64 }
+// A post, with its measurements in meters.
+pub data Mark {
+  at: Point,
+  ground: F64,
+  rails: F64,
+  // The length of all the track before it.
+  along: F64,
+  // How far it is from the station, if each leg is straightened and folded back over the last.
+  across: F64,
+}
 
 pub data Stretch { section: Section, work: Work, marks: List<Mark> }
 
@@ -13,27 +21,41 @@ pub fn Stretch.places(self) -> List<Point> { @marks.map(mark => mark.at) }
 
 pub fn stretches_of(profile: Profile) -> List<Stretch> {
   var stretches = List<Stretch>()
-  var along = 0
+  var along = 0, across = 0, end_of_leg = 0
   for i, span in profile.spans {
+    // A leg sets off from the switch, and not from the buffer stop.
+    if span.section is :leg(_) { across = end_of_leg }
+
     work = work_at(profile.depth(i))
     if not (stretches.last() is some(last) and last.section == span.section and last.work == work) {
-      first = mark_at(span.from, along, profile.heights[i])
+      first = mark_at(span.from, profile.heights[i], along, across)
       stretches.push(Stretch { section: span.section, work, marks: [first] })
     }
 
     along += span.length
-    stretches[stretches.size - 1].marks.push(mark_at(span.to, along, profile.heights[i + 1]))
+    across += direction_of(span.section) * span.length
+    if span.section is :leg(_) { end_of_leg = across }
+    stretches[stretches.size - 1].marks.push(
+      mark_at(span.to, profile.heights[i + 1], along, across)
+    )
   }
 
   stretches
 }
 
-fn mark_at(post: track.Post, along: Int, height: Int) -> Mark {
+fn direction_of(section: Section) -> Int {
+  match section {
+    :leg(number) | :stub(number) => if number % 2 == 1 { 1 } else { -1 }
+  }
+}
+
+fn mark_at(post: track.Post, height: Int, along: Int, across: Int) -> Mark {
   Mark {
     at: post.at,
-    along: F64(along),
     ground: F64(post.ground) / 1000.0,
     rails: F64(height) / 1000.0,
+    along: F64(along),
+    across: F64(across),
   }
 }
 

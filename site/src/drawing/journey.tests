@@ -1,0 +1,43 @@
+import ../rules/geometry { distance, distance_to_line }
+import ../rules/samples { plan_through }
+
+fn line_with_stubs(first: track.StubLength, second: track.StubLength) -> Survey {
+  drawn = plan_through([(850, 400), (170, 270)], is_joined: true)
+  Survey(drawn.after(:set_stub(0, first)).after(:set_stub(1, second)))
+}
+
+test "the train starts with its tail at the station, and ends with its nose at the mine" {
+  line = line_with_stubs(60, 60)
+  trip = Journey(line)
+  tail = trip.snapshot(0.0).wagons[2].at
+  expect distance(tail, line.plan.mountain.station()).is_near(6.0, 0.1)
+  expect distance(trip.snapshot(trip.seconds()).engine.at, line.plan.mountain.mine())
+    .is_near(8.0, 1.0)
+}
+
+test "the whole train stands on the level in each dead end, even one with no room to spare" {
+  line = line_with_stubs(88, 150)
+  trip = Journey(line)
+  var seconds = 0.0
+  for i, stub in line.stubs {
+    seconds += trip.moves[i].seconds()
+    standing = trip.snapshot(seconds)
+    expect standing.wagons.size == 6
+    for vehicle in standing.wagons + [standing.engine] {
+      half = if vehicle == standing.engine { 8.0 } else { 6.0 }
+      for end in [vehicle.at + vehicle.facing * half, vehicle.at - vehicle.facing * half] {
+        expect distance_to_line(end, stub.switch, stub.buffer()) < 0.001 and vehicle.slope == 0.0
+      }
+    }
+  }
+}
+
+test "the engine never jumps or spins round" (first: track.StubLength, second: track.StubLength) {
+  trip = Journey(line_with_stubs(first, second))
+  var last = trip.snapshot(0.0).engine
+  for tick in 0..500 {
+    now = trip.snapshot(F64(tick) / 10.0).engine
+    expect distance(last.at, now.at) < 8.0 and last.facing.dot(now.facing) > 0.9
+    last = now
+  }
+}
