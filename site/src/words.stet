@@ -1,6 +1,7 @@
 // How the page words its figures and its advice.
 import ./rules/plan { Refusal, least_gap, most_pegs }
 import ./rules/survey { Survey }
+import ./rules/train { wagons_pulled }
 
 pub fn meters(length: Int) -> Text { "{length.with_commas()} m" }
 
@@ -52,4 +53,38 @@ fn progress(rise_left: Int, gradient: Int) -> (Text, Text) {
     "{height(rise_left)} still to climb.",
     "That takes {meters(rise_left.ceil_div(gradient))} of track. Click the mine to finish.",
   )
+}
+
+pub fn under_way(line: Survey, leg: Int) -> (Text, Text) {
+  (
+    "Climbing leg {leg} of {line.stubs.size + 1}.",
+    if leg % 2 == 1 {
+      "The engine leads the way."
+    } else {
+      "The train is backing up the mountain."
+    },
+  )
+}
+
+pub fn arrival(line: Survey) -> (Text, Text) {
+  mountain = line.plan.mountain
+  wagons_short = mountain.wagons_wanted - line.wagons
+  overspent = line.bill.total - mountain.budget
+  remark = if wagons_short > 0 {
+    "The mine wants {wagons_short} more. {remedy(line)}"
+  } else if overspent > 0 {
+    "The line is {dollars(overspent)} over budget. Keep it closer to the ground."
+  } else {
+    "The contract is met, with {dollars(-overspent)} to spare."
+  }
+
+  ("{mountain.engine.title} reached the mine with {line.wagons.with_noun("wagon")}.", remark)
+}
+
+fn remedy(line: Survey) -> Str {
+  if wagons_pulled(line.plan.mountain.engine, line.rails.steepest_climb()) > line.wagons {
+    "Lengthen the shortest dead end."
+  } else {
+    "Post a gentler gradient."
+  }
 }

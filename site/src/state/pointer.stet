@@ -3,6 +3,7 @@ import extra/gestures
 import ../rules/geometry { Point, distance, map_width, point }
 import ../rules/picking { Target, handle_of, is_at_mine, target_at }
 import ./desk
+import ./ride
 
 // A line that's drawn freehand gets a peg each time the pointer is this many meters from the last.
 const freehand_step = 70.0
@@ -76,7 +77,10 @@ fn let_go() {
 
 pub fn tap(target: Target, at: Point) {
   match target {
-    :peg(peg) => desk.select(peg)
+    :peg(peg) => {
+      ride.stop()
+      desk.select(peg)
+    }
     :track(peg) => desk.make(:insert(peg, at))
     :mine => desk.make(:set_joined(true))
     :ground if not desk.current.is_joined => desk.make(:insert(desk.current.pegs.size, at))

@@ -5,8 +5,10 @@
   gap: 0.5rem;
   height: 3.75rem;
   padding-inline: 1rem 0.75rem;
+  outline: none;
 }
 
 p { flex: 1; margin: 0; line-height: 1.3 }
 strong, span { display: block }
-button { flex: none }
+.buttons { display: flex; flex: none; gap: 0.5rem }
+.pause { min-width: 4.5rem }

@@ -2,9 +2,11 @@
 import ../rules/geometry { map_height, map_width }
 import ../state/desk
 import ../state/pointer
+import ../state/ride
 import ./hints { Guides, NextStretch }
 import ./landmarks { Landmarks }
 import ./landscape { Landscape }
+import ./map_train { MapTrain }
 import ./railway { Railway }
 
 live cursor: Literal = match pointer.aim {
@@ -36,6 +38,7 @@ pub view MapSheet() {
       <Guides line={desk.line}/>
       <Railway line={desk.line} selected={desk.selected}/>
       <Landmarks mountain={desk.mountain}/>
+      if ride.snapshot is some(now) { <MapTrain now={now} engine={desk.mountain.engine}/> }
       if pointer.aim is some((:ground, at)) and not desk.current.is_joined {
         <NextStretch line={desk.line} to={at}/>
       }

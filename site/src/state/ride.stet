@@ -1,0 +1,47 @@
+// The train's climb.
+import ../drawing/journey { Journey }
+import ./desk
+
+const hurry_factor = 4.0
+
+var trip: Journey? = none
+pub var seconds = 0.0
+pub var is_paused = false
+pub var is_hurrying = false
+
+pub live is_on = @trip is not none
+pub live has_arrived = @trip is some(trip) and @seconds >= trip.seconds()
+pub live snapshot = @trip?.snapshot(@seconds)
+
+pub fn start() {
+  desk.keep_draft()
+  if desk.line.verdict is not :accepted { return }
+  @trip = Journey(desk.line)
+  @seconds = 0.0
+  @is_paused = false
+}
+
+pub fn stop() { @trip = none }
+pub fn toggle_pause() { @is_paused = not @is_paused }
+pub fn toggle_hurry() { @is_hurrying = not @is_hurrying }
+
+task drive {
+  run while @is_on and not @is_paused and not @has_arrived
+
+  var last_frame = await Window.next_frame()
+  loop {
+    now = await Window.next_frame()
+
+    // A hidden tab gets no frames, so a long gap counts as a short one.
+    elapsed = min(now - last_frame, 250.0) / 1000.0
+    @seconds += if @is_hurrying { elapsed * hurry_factor } else { elapsed }
+    last_frame = now
+  }
+}
+
+// The train can't run on track that has been moved.
+task stop_at_a_change {
+  restart on desk.current
+
+  stop()
+}
