@@ -2,8 +2,10 @@ import widgets/tabs
 import widgets/toasts
 import ./rules/mountains { Mountain }
 import ./state/desk
+import ./state/ride
 import ./views/advice { AdviceBar }
 import ./views/bill_panel { BillPanel }
+import ./views/lineside { Lineside }
 import ./views/long_section { LongSection }
 import ./views/sheet { MapSheet }
 import ./views/toolbar { Toolbar }
@@ -28,7 +30,11 @@ view Page() {
       <div class="board">
         <AdviceBar/>
         <MapSheet/>
-        <LongSection line={desk.line}/>
+        if ride.trip is some(trip) {
+          <Lineside line={desk.line} trip={trip} seconds={ride.seconds}/>
+        } else {
+          <LongSection line={desk.line}/>
+        }
       </div>
       <aside>
         <TrainPanel line={desk.line}/>

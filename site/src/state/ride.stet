@@ -4,7 +4,7 @@ import ./desk
 
 const hurry_factor = 4.0
 
-var trip: Journey? = none
+pub var trip: Journey? = none
 pub var seconds = 0.0
 pub var is_paused = false
 pub var is_hurrying = false
