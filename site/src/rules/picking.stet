@@ -1,6 +1,6 @@
 // What someone means by pointing at a place on the map.
 import ./alignment { Stub, stubs_of }
-import ./geometry { Point, distance, distance_to_line }
+import ./geometry { Point, distance, distance_to_line, map_height, map_width, point }
 import ./plan { Plan }
 
 // `track` has the index that a peg would get if it were put in there.
@@ -38,5 +38,9 @@ fn handles(plan: Plan) -> List<(Target, Point)> {
   found
 }
 
-// A dead end's handle sits just past its buffer stop, so that it doesn't hide the train.
-pub fn handle_of(stub: Stub) -> Point { stub.buffer() + stub.direction * 6.0 }
+// A dead end's handle sits just past its buffer stop, so that it doesn't hide the train, unless
+// that would put it off the map.
+pub fn handle_of(stub: Stub) -> Point {
+  at = stub.buffer() + stub.direction * 6.0
+  point(at.x.clamp(8.0, F64(map_width) - 8.0), at.y.clamp(8.0, F64(map_height) - 8.0))
+}

@@ -1,7 +1,7 @@
 // What the pointer does on the map.
 import extra/gestures
 import ../rules/geometry { Point, distance, map_width, point }
-import ../rules/picking { Target, handle_of, is_at_mine, target_at }
+import ../rules/picking { Target, is_at_mine, target_at }
 import ./desk
 import ./ride
 
@@ -92,7 +92,7 @@ fn drag(began: Press, at: Point) {
   match began.target {
     :peg(peg) => desk.try_out(:move(peg, at))
     :buffer(stub) => {
-      pulled = (at - handle_of(stub)).dot(stub.direction).round().to_int_clamped()
+      pulled = (at - began.from).dot(stub.direction).round().to_int_clamped()
       desk.try_out(:set_stub(stub.peg, stub.length_near(stub.length + pulled)))
     }
     :track(peg) => if desk.try_out(:insert(peg, at)) {

@@ -66,3 +66,11 @@ test "a touch that's interrupted puts its peg back" {
   tab.cancel_touch()
   expect has_peg(tab, 850, 400)
 }
+
+test "a buffer stop at the edge of the map can still be taken hold of" {
+  tab = open_tab("/")
+  click_map(tab, 950.0, 460.0)
+  click_map(tab, 130.0, 430.0)
+  drag_map(tab, [(990.0, 460.0), (975.0, 460.0)])
+  expect tab.value("Dead end 1") == "35"
+}
