@@ -5,6 +5,7 @@ import ./state/desk
 import ./state/ride
 import ./views/advice { AdviceBar }
 import ./views/bill_panel { BillPanel }
+import ./views/contract_panel { ContractPanel, Stars }
 import ./views/lineside { Lineside }
 import ./views/long_section { LongSection }
 import ./views/sheet { MapSheet }
@@ -22,7 +23,10 @@ view Page() {
         selected={desk.mountain}
         on.select={desk.open(value)}
       >
-        view label(choice) { {choice.title} }
+        view label(choice) {
+          {choice.title}
+          <Stars count={desk.stars.get(choice) else 0}/>
+        }
       </tabs.Tabs>
       <Toolbar/>
     </header>
@@ -37,6 +41,7 @@ view Page() {
         }
       </div>
       <aside>
+        <ContractPanel line={desk.line}/>
         <TrainPanel line={desk.line}/>
         <BillPanel charges={desk.line.bill}/>
       </aside>

@@ -1,6 +1,6 @@
 // How the page words its figures and its advice.
 import ./rules/plan { Refusal, least_gap, most_pegs }
-import ./rules/survey { Survey }
+import ./rules/survey { Survey, Term }
 import ./rules/train { wagons_pulled }
 
 pub fn meters(length: Int) -> Text { "{length.with_commas()} m" }
@@ -86,5 +86,27 @@ fn remedy(line: Survey) -> Str {
     "Lengthen the shortest dead end."
   } else {
     "Post a gentler gradient."
+  }
+}
+
+// What the term asks for, and how the line stands against it.
+pub fn contract_term(line: Survey, term: Term) -> (Text, Text) {
+  mountain = line.plan.mountain
+  spare = mountain.budget - line.bill.total
+  match term {
+    :reach_the_mine => (
+      "Reach the mine",
+      match line.verdict {
+        :accepted => "accepted"
+        :unfinished => "unfinished"
+        else => "refused"
+      },
+    )
+    :carry_enough =>
+      ("Bring {mountain.wagons_wanted} wagons", "{line.wagons} of {mountain.wagons_wanted}")
+    :keep_to_budget => (
+      "Spend at most {dollars(mountain.budget)}",
+      if spare >= 0 { "{dollars(spare)} left" } else { "{dollars(-spare)} over" },
+    )
   }
 }

@@ -6,9 +6,9 @@ import ./train { Engine }
 
 // The mine wants trains of `wagons_wanted`, on a line that costs no more than `budget` dollars.
 pub table Mountain | title: Str    | engine: Engine | wagons_wanted: Int | budget: Int {
-  santa_rosa       | "Santa Rosa"  | :vicuna        | 6                  | 120_000
-  infiernillo      | "Infiernillo" | :puma          | 8                  | 250_000
-  nevado           | "El Nevado"   | :condor        | 10                 | 400_000
+  santa_rosa       | "Santa Rosa"  | :vicuna        | 6                  | 90_000
+  infiernillo      | "Infiernillo" | :puma          | 8                  | 210_000
+  nevado           | "El Nevado"   | :condor        | 10                 | 320_000
 }
 
 pub Mountain is Json

@@ -29,6 +29,7 @@ live kept = @drawer.value.plans.first_where(saved => saved.mountain == @mountain
 
 pub live current = @draft else @kept
 pub live line = Survey(@current)
+pub live stars = Map.of(@drawer.value.plans, saved => (saved.mountain, Survey(saved).stars()))
 pub live can_undo = @histories.get(@mountain)?.can_undo() else false
 pub live can_redo = @histories.get(@mountain)?.can_redo() else false
 
@@ -75,7 +76,7 @@ pub fn go_forward() {
   save(restored)
 }
 
-fn keep(changed: Plan) {
+pub fn keep(changed: Plan) {
   before = @kept
   if changed != before {
     @histories.get_or_insert(@mountain, History<Plan>.new()).record(before)

@@ -1,5 +1,6 @@
 // The bar above the map, which says where the line stands and offers the next step.
 import icons { Icon }
+import ../rules/examples { example_for }
 import ../state/desk
 import ../state/ride
 import ../words
@@ -36,7 +37,9 @@ view DrawingButtons() {
     <button on.click={desk.make(:remove(peg))}>"Remove peg"</button>
   } else if desk.current.is_joined {
     <button on.click={desk.make(:set_joined(false))}>"Keep drawing"</button>
-  } else if not desk.current.is_blank() {
+  } else if desk.current.is_blank() {
+    <button on.click={desk.keep(example_for(desk.mountain))}>"Show an example"</button>
+  } else {
     <button on.click={desk.make(:set_joined(true))}>"Join to the mine"</button>
   }
   if desk.line.verdict is :accepted {

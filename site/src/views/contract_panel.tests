@@ -1,0 +1,42 @@
+import test_tabs { css, open_tab, wait }
+import ../acting { click_map }
+import ../reading { figures }
+
+with test_tabs
+
+test "an example earns one star, and the contract says what it lacks" {
+  tab = open_tab("/")
+  expect tab.texts(css(".terms li"))
+    == ["Reach the mine", "Bring 6 wagons", "Spend at most $90,000"]
+  expect tab.count(css(".earned")) == 0
+
+  tab.click("Show an example")
+  over = figures(tab, ".total")[0] - 90_000
+  expect tab.texts(css(".terms .muted")) == ["accepted", "5 of 6", "${over.with_commas()} over"]
+  expect tab.texts(css(".met .demand")) == ["Reach the mine"]
+}
+
+test "a careful line wins all three stars, which stay on its mountain's tab" {
+  tab = open_tab("/")
+  tab.set_frame_rate(4)
+  for (x, y) in [
+    (676, 388), (836, 389), (675, 321), (429, 330), (268, 276), (416, 277), (614, 192), (820, 160),
+  ] {
+    click_map(tab, F64(x), F64(y))
+  }
+
+  tab.type("Posted gradient", "45")
+  tab.type("Dead end 1", "88")
+  expect tab.count(css(".met")) == 2
+  tab.type("Dead end 2", "88")
+  expect tab.count(css(".met")) == 3
+
+  tab.click("Run the train")
+  tab.click("Full steam")
+  wait(10s)
+  spare = 90_000 - figures(tab, ".total")[0]
+  expect tab.is_visible("The contract is met, with ${spare.with_commas()} to spare.")
+
+  tab.click("Infiernillo")
+  expect tab.count(css(".met")) == 0 and tab.count(css("[role=tab]:first-child .earned")) == 3
+}
