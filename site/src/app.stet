@@ -2,6 +2,7 @@ import widgets/tabs
 import widgets/toasts
 import ./rules/mountains { Mountain }
 import ./state/desk
+import ./state/keyboard
 import ./state/ride
 import ./views/advice { AdviceBar }
 import ./views/bill_panel { BillPanel }
@@ -13,7 +14,7 @@ import ./views/toolbar { Toolbar }
 import ./views/train_panel { TrainPanel }
 
 view Page() {
-  <main>
+  <main on.keydown={keyboard.press_on_page(event)}>
     <header>
       <h1>"Zigzag " <em>"to the"</em> " Mine"</h1>
       <tabs.Tabs

@@ -11,8 +11,8 @@ pub table Work | title: Str    | unit: Str | rate: Int {
 }
 
 // These are in millimeters.
-const deepest_cutting = 12_000
-const highest_embankment = 10_000
+pub const deepest_cutting = 12_000
+pub const highest_embankment = 10_000
 const bed_width = 5000
 
 pub data Job { work: Work, quantity: Size }

@@ -1,6 +1,7 @@
 path { fill: none; stroke-linecap: round; stroke-linejoin: round }
 
 .guide { stroke: #1d4fa8; stroke-width: 3.6 }
+.crosshair { stroke: var(--ink); stroke-width: 2 }
 .proposed { stroke: var(--ink); stroke-width: 2; stroke-dasharray: 6 5; opacity: 0.7 }
 .proposed.refused { stroke: #d11414 }
 

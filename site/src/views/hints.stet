@@ -9,6 +9,14 @@ pub view Guides(line: Survey) {
   for i, guide in guides_for(line) key i { <path class="guide" d={svg.dots(guide)}/> }
 }
 
+pub view Crosshair(at: Point) {
+  <path
+    class="crosshair"
+    transform="translate({svg.pair(at)})"
+    d="M-16 0h9M16 0h-9M0 -16v9M0 16v-9"
+  />
+}
+
 // The track that a click would lay, and what it would add to the bill.
 pub view NextStretch(line: Survey, to: Point) {
   next = with_peg(line, to) else return

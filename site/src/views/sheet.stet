@@ -1,9 +1,10 @@
 // The map that people draw on.
 import ../rules/geometry { map_height, map_width }
 import ../state/desk
+import ../state/keyboard
 import ../state/pointer
 import ../state/ride
-import ./hints { Guides, NextStretch }
+import ./hints { Crosshair, Guides, NextStretch }
 import ./landmarks { Landmarks }
 import ./landscape { Landscape }
 import ./map_train { MapTrain }
@@ -29,7 +30,12 @@ pub view MapSheet() {
       aria-label="Contour map"
       tabindex="0"
       style.cursor={@cursor}
-      on.pointerdown={pointer.down(event)}
+      on.keydown={keyboard.press_on_map(event)}
+      on.blur={keyboard.hide_crosshair()}
+      on.pointerdown={
+        keyboard.hide_crosshair()
+        pointer.down(event)
+      }
       on.pointermove={pointer.move(event)}
       on.pointerup={pointer.up(event)}
       on.pointerleave={pointer.leave()}
@@ -38,6 +44,7 @@ pub view MapSheet() {
       <Guides line={desk.line}/>
       <Railway line={desk.line} selected={desk.selected}/>
       <Landmarks mountain={desk.mountain}/>
+      if keyboard.crosshair is some(at) { <Crosshair at={at}/> }
       if ride.snapshot is some(now) { <MapTrain now={now} engine={desk.mountain.engine}/> }
       if pointer.aim is some((:ground, at)) and not desk.current.is_joined {
         <NextStretch line={desk.line} to={at}/>

@@ -1,7 +1,10 @@
 import icons { Icon }
 import ../state/desk
+import ./help { Help }
 
 pub view Toolbar() {
+  var shows_help = false
+
   <div class="tools">
     <button class="ghost" disabled={not desk.can_undo} on.click={desk.go_back()}>
       <Icon name={icons.undo_2}/><span>"Undo"</span>
@@ -12,5 +15,11 @@ pub view Toolbar() {
     <button class="ghost" disabled={desk.current.is_blank()} on.click={desk.make(:clear)}>
       <Icon name={icons.eraser}/><span>"Clear"</span>
     </button>
+    <button class="ghost" on.click={@shows_help = true}>
+      <Icon name={icons.book_open}/><span>"Help"</span>
+    </button>
   </div>
+  if @shows_help {
+    <Help engine={desk.mountain.engine} on.close={@shows_help = false}/>
+  }
 }

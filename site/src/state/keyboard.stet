@@ -1,0 +1,69 @@
+// The page's shortcuts, and drawing on the map without a pointer.
+import widgets/shortcuts { Command }
+import ../rules/geometry { Point, point }
+import ../rules/picking { target_at }
+import ../rules/plan { peg_near }
+import ./desk
+import ./pointer
+import ./ride
+
+pub type Shortcut = undo | redo | remove_peg | let_go | run_train
+
+pub const commands: List<Command<Shortcut>> = [
+  Command { id: :undo, label: "Undo", keys: "mod+z" },
+  Command { id: :redo, label: "Redo", keys: "mod+shift+z" },
+  Command { id: :remove_peg, label: "Remove the selected peg", keys: "delete" },
+  Command { id: :let_go, label: "Let go of a peg, or cancel a drag", keys: "escape" },
+  Command { id: :run_train, label: "Run the train", keys: "r" },
+]
+
+var listener = shortcuts.Listener()
+
+pub fn press_on_page(event: KeyEvent) {
+  shortcut = @listener.press(event, commands) else return
+  match shortcut {
+    :undo => desk.go_back()
+    :redo => desk.go_forward()
+    :remove_peg => remove_selected()
+    :let_go => desk.settle()
+    :run_train => ride.start()
+  }
+}
+
+fn remove_selected() {
+  if desk.selected is some(peg) { desk.make(:remove(peg)) }
+}
+
+// The crosshair moves this many meters at a time, so it can always be brought this near a peg.
+const step = 10.0
+
+pub var crosshair: Point? = none
+
+pub fn hide_crosshair() { @crosshair = none }
+
+pub fn press_on_map(event: KeyEvent) {
+  if event.ctrl or event.meta or event.alt { return }
+  stride = if event.shift { 5.0 * step } else { step }
+  match event.key {
+    "ArrowLeft" => shift_by(point(-stride, 0.0))
+    "ArrowRight" => shift_by(point(stride, 0.0))
+    "ArrowUp" => shift_by(point(0.0, -stride))
+    "ArrowDown" => shift_by(point(0.0, stride))
+    "Enter" => if @crosshair is some(at) { pointer.tap(target_at(desk.current, at, step), at) }
+    "Backspace" => remove_selected()
+    else => return
+  }
+
+  event.prevent_default()
+}
+
+// This moves the selected peg if there is one, and otherwise the crosshair.
+fn shift_by(offset: Point) {
+  if desk.selected is some(peg) {
+    desk.make(:move(peg, desk.current.pegs[peg].place() + offset / 2.0))
+    desk.select(peg)
+    @crosshair = desk.current.pegs[peg].place()
+  } else {
+    @crosshair = peg_near((@crosshair else desk.current.railhead()) + offset).place()
+  }
+}

@@ -1,0 +1,57 @@
+import test_tabs { css, open_tab }
+import ../acting { draw_two_zigzags, hold_and_move }
+import ../reading { has_peg, headline }
+
+with test_tabs
+
+test "a peg can be laid, moved, removed and brought back with keys alone" {
+  tab = open_tab("/")
+  tab.focus(css("#map"))
+  for key in ["shift+right", "shift+right", "up", "enter"] { tab.press(key) }
+  expect has_peg(tab, 230, 480)
+  for key in ["enter", "left", "down"] { tab.press(key) }
+  expect has_peg(tab, 225, 485)
+  tab.press("delete")
+  expect tab.count(css(".peg")) == 0
+  tab.press("ctrl+z")
+  expect has_peg(tab, 225, 485)
+}
+
+test "Escape cancels a drag for good" {
+  tab = open_tab("/")
+  draw_two_zigzags(tab)
+  hold_and_move(tab, [(850.0, 400.0), (880.0, 430.0)])
+  tab.press("escape")
+  tab.point_at(css("#map"), 700.0, 450.0)
+  tab.pointer_up()
+  expect has_peg(tab, 850, 400)
+}
+
+test "undoing the peg that's being dragged ends the drag" {
+  tab = open_tab("/")
+  tab.click("Show an example")
+  hold_and_move(tab, [(850.0, 400.0), (880.0, 430.0)])
+  tab.press("ctrl+z")
+  tab.point_at(css("#map"), 700.0, 450.0)
+  tab.pointer_up()
+  expect tab.count(css(".peg")) == 0
+}
+
+test "R runs the train, but only on an accepted line" {
+  tab = open_tab("/")
+  tab.press("r")
+  expect headline(tab) == "Click the map to lay track from the station."
+  tab.click("Show an example")
+  tab.press("r")
+  expect headline(tab) == "Climbing leg 1 of 3."
+}
+
+test "the help describes this mountain's engine, and lists the keys" {
+  tab = open_tab("/")
+  tab.click("Infiernillo")
+  tab.click("Help")
+  expect tab.has_text(css("dialog"), "Puma is 20 m long")
+    and tab.is_visible("Remove the selected peg")
+  tab.click("Back to the map")
+  expect tab.count(css("dialog")) == 0
+}

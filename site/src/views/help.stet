@@ -1,0 +1,41 @@
+import widgets/dialog
+import widgets/shortcuts
+import ../rules/alignment { sharpest_turn }
+import ../rules/earthworks { deepest_cutting, highest_embankment }
+import ../rules/train { Engine, wagon_length, wagon_tonnes }
+import ../state/keyboard
+import ../words
+
+pub view Help(engine: Engine, on.close) {
+  <dialog.Dialog class="help" aria-label="How it works" on.close={on.close()}>
+    <h2 tabindex="-1" autofocus>"How it works"</h2>
+    <p>
+      "Where a mountain is too steep to climb and too narrow to turn on, Andean railways run into "
+      "a dead end and back up the next stretch. Draw such a line from the station to the mine."
+    </p>
+    <Topic title="Lay track.">
+      "Click to set pegs, or draw in one stroke, and end at the mine. Any turn sharper than "
+      "{sharpest_turn.to_fixed(0)}° becomes a zigzag. Drag a peg to move it, or the track to bend it."
+    </Topic>
+    <Topic title="Stay near the ground.">
+      "The rails never exceed the posted gradient, so you pay for wherever the ground disagrees. "
+      "A cutting deeper than {words.height(deepest_cutting)} becomes a tunnel, and an embankment "
+      "higher than {words.height(highest_embankment)} a viaduct. The blue dots show a cheap way on."
+    </Topic>
+    <Topic title="Make room for the train.">
+      "All of it has to fit in every dead end, so drag the yellow buffer stops outward. "
+      "{engine.title} is {engine.length} m long, and each wagon adds {wagon_length} m and "
+      "{wagon_tonnes} tonnes. A steeper line is shorter, but the engine pulls fewer wagons up it."
+    </Topic>
+    <Topic title="Without a pointer,">
+      "go to the map and move its crosshair with the arrow keys, holding Shift for long strides. "
+      "Enter clicks there. While a peg is selected, the arrows move the peg."
+    </Topic>
+    <shortcuts.Sheet commands={keyboard.commands}/>
+    <footer><button class="primary" on.click={on.close()}>"Back to the map"</button></footer>
+  </dialog.Dialog>
+}
+
+view Topic(title: Str, children: view()) {
+  <p><strong>"{title} "</strong> children()</p>
+}
