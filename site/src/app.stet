@@ -1,6 +1,7 @@
 import widgets/tabs
 import widgets/toasts
 import ./rules/mountains { Mountain }
+import ./state/camera
 import ./state/desk
 import ./state/keyboard
 import ./state/ride
@@ -22,7 +23,10 @@ view Page() {
         aria-label="Mountains"
         items={Mountain.all}
         selected={desk.mountain}
-        on.select={desk.open(value)}
+        on.select={
+          desk.open(value)
+          camera.show_all()
+        }
       >
         view label(choice) {
           {choice.title}

@@ -3,6 +3,7 @@ import widgets/shortcuts { Command }
 import ../rules/geometry { Point, point }
 import ../rules/picking { target_at }
 import ../rules/plan { peg_near }
+import ./camera
 import ./desk
 import ./pointer
 import ./ride
@@ -66,4 +67,6 @@ fn shift_by(offset: Point) {
   } else {
     @crosshair = peg_near((@crosshair else desk.current.railhead()) + offset).place()
   }
+
+  if @crosshair is some(at) { camera.center_on(at) }
 }

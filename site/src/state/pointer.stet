@@ -1,7 +1,8 @@
 // What the pointer does on the map.
 import extra/gestures
-import ../rules/geometry { Point, distance, map_width, point }
+import ../rules/geometry { Point, distance }
 import ../rules/picking { Target, is_at_mine, target_at }
+import ./camera { meters_a_pixel, place_of }
 import ./desk
 import ./ride
 
@@ -26,10 +27,6 @@ pub live aim = if @resting is some((at, radius)) {
 // A press is void once something else has changed the plan, since its peg may have gone.
 live held = if @press?.edition == desk.edition { @press } else { none }
 
-fn place_of(event: PointerEvent) -> Point { point(event.x, event.y) * meters_a_pixel(event) }
-
-fn meters_a_pixel(event: PointerEvent) -> F64 { F64(map_width) / event.width }
-
 fn radius_of(event: PointerEvent) -> F64 {
   pixels = if event.touch { 16.0 } else { 12.0 }
   pixels * meters_a_pixel(event)
@@ -45,9 +42,13 @@ pub fn down(event: PointerEvent) {
 
 pub fn move(event: PointerEvent) {
   if @pointers.count() == 0 { @resting = (place_of(event), radius_of(event)) }
-  if @pointers.move(event) is none { return }
+  motion = @pointers.move(event) else return
   @resting = none
-  if @held is some(held) { drag(held, place_of(event)) }
+  if motion.pointer_count > 1 or (camera.is_zoomed and @held?.target == some(:ground)) {
+    camera.follow(motion, event.width, event.height)
+  } else if @held is some(held) {
+    drag(held, place_of(event))
+  }
 }
 
 pub fn up(event: PointerEvent) {
@@ -56,9 +57,8 @@ pub fn up(event: PointerEvent) {
   @press = none
   if is_tap { return tap(ended.target, ended.from) }
 
-  if ended.target is :ground | :mine and is_at_mine(desk.current, place_of(event)) {
-    desk.try_out(:set_joined(true))
-  }
+  is_stroke = ended.target is :mine or (ended.target is :ground and not camera.is_zoomed)
+  if is_stroke and is_at_mine(desk.current, place_of(event)) { desk.try_out(:set_joined(true)) }
 
   desk.keep_draft()
 }

@@ -1,5 +1,6 @@
 // The map that people draw on.
-import ../rules/geometry { map_height, map_width }
+import extra/zoomable/buttons
+import ../state/camera
 import ../state/desk
 import ../state/keyboard
 import ../state/pointer
@@ -20,12 +21,12 @@ live cursor: Literal = match pointer.aim {
 pub view MapSheet() {
   <div class="sheet">
     // The contours have a picture of their own, so that they aren't painted again at each change.
-    <svg class="backdrop" viewBox="0 0 {map_width} {map_height}" aria-hidden="true">
+    <svg class="backdrop" viewBox={camera.view_box} aria-hidden="true">
       <Landscape mountain={desk.mountain}/>
     </svg>
     <svg
       id="map"
-      viewBox="0 0 {map_width} {map_height}"
+      viewBox={camera.view_box}
       role="application"
       aria-label="Contour map"
       tabindex="0"
@@ -38,6 +39,7 @@ pub view MapSheet() {
       }
       on.pointermove={pointer.move(event)}
       on.pointerup={pointer.up(event)}
+      on.wheel={camera.turn_wheel(event)}
       on.pointerleave={pointer.leave()}
       on.pointercancel={pointer.cancel(event)}
     >
@@ -50,5 +52,10 @@ pub view MapSheet() {
         <NextStretch line={desk.line} to={at}/>
       }
     </svg>
+    <buttons.Buttons
+      can_zoom_in={camera.can_zoom_in}
+      can_zoom_out={camera.is_zoomed}
+      on.zoom={camera.zoom_by(value)}
+    />
   </div>
 }
