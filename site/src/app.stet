@@ -1,3 +1,4 @@
+import widgets/dialog
 import widgets/tabs
 import widgets/toasts
 import ./rules/mountains { Mountain }
@@ -51,6 +52,7 @@ view Page() {
         <BillPanel charges={desk.line.bill}/>
       </aside>
     </tabs.Panel>
+    <dialog.ConfirmDialog/>
     <toasts.ToastList/>
   </main>
 }

@@ -13,8 +13,8 @@ pub const least_gap = 40.0
 // Pegs stay far enough from the edge that a dead end always has room on the map.
 const margin = shortest_stub
 
-type Easting = Int where margin <= it <= map_width - margin
-type Southing = Int where margin <= it <= map_height - margin
+pub type Easting = Int where margin <= it <= map_width - margin
+pub type Southing = Int where margin <= it <= map_height - margin
 
 // `stub` only matters while the line reverses at this peg.
 pub data Peg is Json { x: Easting, y: Southing, stub: StubLength = 60 }
@@ -39,7 +39,7 @@ pub Plan is Json
 
 pub type Refusal = too_close | too_many_pegs
 
-fn refusal_of(mountain: Mountain, pegs: [Peg], is_joined: Bool) -> Refusal? {
+pub fn refusal_of(mountain: Mountain, pegs: [Peg], is_joined: Bool) -> Refusal? {
   if pegs.size > most_pegs { return :too_many_pegs }
   corners = corners_of(mountain, pegs, is_joined)
   for i in 1..corners.size {

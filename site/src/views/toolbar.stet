@@ -1,5 +1,6 @@
 import icons { Icon }
 import ../state/desk
+import ../state/sharing
 import ./help { Help }
 
 pub view Toolbar() {
@@ -14,6 +15,9 @@ pub view Toolbar() {
     </button>
     <button class="ghost" disabled={desk.current.is_blank()} on.click={desk.make(:clear)}>
       <Icon name={icons.eraser}/><span>"Clear"</span>
+    </button>
+    <button class="ghost" disabled={desk.current.is_blank()} on.click={sharing.copy_link()}>
+      <Icon name={icons.link}/><span>"Share"</span>
     </button>
     <button class="ghost" on.click={@shows_help = true}>
       <Icon name={icons.book_open}/><span>"Help"</span>

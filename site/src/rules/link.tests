@@ -1,0 +1,17 @@
+test "a plan reads back from its link" (drawn: Plan) { expect decode(encode(drawn)) == drawn }
+
+test "a link can't get round the rules" {
+  expect decode("nevado.45.joined.144-376-80") is not none
+  expect decode(
+    each(
+      "",
+      "everest.45.open",
+      "nevado.61.open",
+      "nevado.45.ajar",
+      "nevado.45.joined.144-376",
+      "nevado.45.joined.144-376-900",
+      "nevado.45.joined.5000-376-80",
+      "nevado.45.open.144-376-80.150-376-80",
+    )
+  ) is none
+}

@@ -1,0 +1,41 @@
+import test_tabs { css, open_tab }
+import ../acting { click_map }
+import ../reading { figures, has_peg }
+
+with test_tabs
+
+test "a friend who opens the link gets the same train and the same bill" {
+  tab = open_tab("/")
+  tab.click("El Nevado")
+  tab.click("Show an example")
+  tab.click("Share")
+  copied = tab.copied() else panic("nothing was copied")
+  (_, some(query)) = copied.cut('?') else panic("the link has no line")
+
+  friend = open_tab("/?{query}", browser: "phone")
+  expect friend.texts(css(".limit")) == tab.texts(css(".limit"))
+  expect figures(friend, ".total") == figures(tab, ".total")
+
+  friend.click("Clear")
+  friend.reload()
+  expect friend.count(css(".peg")) == 0
+}
+
+test "a link asks before it replaces someone's own line" {
+  tab = open_tab("/")
+  click_map(tab, 500.0, 450.0)
+  tab.visit("/?line=santa_rosa.40.open.700-400-60")
+  tab.click("Keep mine")
+  expect has_peg(tab, 500, 450)
+
+  tab.visit("/?line=santa_rosa.40.open.700-400-60")
+  tab.click("Open it")
+  expect has_peg(tab, 700, 400)
+  tab.click("Undo")
+  expect has_peg(tab, 500, 450)
+}
+
+test "a damaged link says so" {
+  tab = open_tab("/?line=santa_rosa.40.open.700-4")
+  expect tab.is_visible("That link is damaged, so its line can't be shown.")
+}
