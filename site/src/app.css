@@ -41,3 +41,15 @@ aside :global(section) { display: grid; grid-template-columns: minmax(0, 1fr); g
 aside :global(section + section) { border-top: 1px solid var(--border) }
 aside :global(section > header) { display: flex; align-items: baseline; justify-content: space-between }
 aside :global(h2) { margin: 0; font-size: 1.15rem }
+
+@media (max-width: 66rem) {
+  .workspace { grid-template-columns: minmax(0, 1fr) }
+}
+
+@media (max-width: 46rem) {
+  main { --strip-height: 7.5rem; padding: 0.5rem }
+  header { gap: 0; margin-bottom: 0.5rem }
+  header :global([role="tablist"]) { order: 1; width: 100%; justify-content: space-around }
+  header :global([role="tab"]) { flex-direction: column; gap: 0; height: auto; padding-block: 0.2rem 0.4rem }
+  h1 { font-size: 1.3rem }
+}

@@ -57,3 +57,24 @@ test "a peg that's too near the last one is refused" {
   expect tab.is_visible("A stretch of track has to be at least 40 m long.")
   expect tab.count(css(".peg")) == 1
 }
+
+test "the page fits a phone, where a line can be drawn by tapping" {
+  tab = open_tab("/")
+  tab.resize(360, 740)
+  for (x, y) in [(850.0, 400.0), (170.0, 270.0), (820.0, 160.0)] {
+    tab.finger_down(css("#map"), x, y)
+    tab.finger_up()
+  }
+
+  expect not tab.overflows_horizontally(css("html, aside, .advice"))
+  tab.tap("Run the train")
+  expect not tab.overflows_horizontally(css("html, aside, .advice"))
+}
+
+test "nothing that's done at random breaks the page" {
+  set_time_limit(120s)
+  tab = open_tab("/")
+  tab.set_frame_rate(4)
+  tab.click("Show an example")
+  tab.run_random_steps(60)
+}

@@ -12,3 +12,8 @@ p { flex: 1; margin: 0; line-height: 1.3 }
 strong, span { display: block }
 .buttons { display: flex; flex: none; gap: 0.5rem }
 .pause { min-width: 4.5rem }
+
+@media (max-width: 46rem) {
+  .advice { flex-direction: column; align-items: stretch; height: 8.25rem; padding: 0.6rem 0.75rem }
+  .buttons > button { flex: 1; padding-inline: 0.5rem }
+}

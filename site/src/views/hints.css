@@ -14,3 +14,7 @@ path { fill: none; stroke-linecap: round; stroke-linejoin: round }
   paint-order: stroke;
   text-anchor: middle;
 }
+
+@media (max-width: 46rem) {
+  .guide { stroke-width: 6 }
+}

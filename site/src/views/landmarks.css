@@ -17,3 +17,7 @@ text {
   paint-order: stroke;
   text-anchor: middle;
 }
+
+@media (max-width: 46rem) {
+  text { font-size: 22px }
+}

@@ -16,3 +16,11 @@ path { fill: none; stroke-linejoin: round }
 .buffer text { font: bold 10px var(--font-sans); fill: var(--ink); text-anchor: middle; dominant-baseline: central }
 
 .collision { fill: rgb(220 20 20 / 0.18); stroke: #d11414; stroke-width: 3 }
+
+@media (max-width: 46rem) {
+  .track { stroke-width: 6 }
+  .sleepers { stroke-width: 2.6 }
+  .peg { r: 8px; stroke-width: 2.5 }
+  .peg.selected { r: 11px }
+  .buffer > * { scale: 1.4 }
+}

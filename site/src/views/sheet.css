@@ -13,3 +13,6 @@ svg { display: block; width: 100% }
 }
 
 #map:not(:focus-visible) { outline: none }
+
+/* In their usual corner, they'd cover a station. */
+.sheet :global(.zoomable-buttons) { inset: 0.4rem auto auto 0.4rem }
