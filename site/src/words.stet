@@ -1,7 +1,7 @@
 // How the page words its figures and its advice.
 import ./rules/plan { Refusal, least_gap, most_pegs }
 import ./rules/survey { Survey, Term }
-import ./rules/train { wagons_pulled }
+import ./rules/train { Engine, train_length, wagons_pulled }
 
 pub fn meters(length: Int) -> Text { "{length.with_commas()} m" }
 
@@ -15,6 +15,11 @@ pub fn dollars_more(change: Int) -> Text {
 }
 
 pub fn percent(gradient: Int) -> Text { "{gradient / 10}.{gradient % 10}%" }
+
+pub fn consist(engine: Engine, wagons: Int) -> Text {
+  load = if wagons == 0 { "alone" } else { "and {wagons.with_noun("wagon")}" }
+  "{engine.title} {load}, {meters(train_length(engine, wagons))}"
+}
 
 pub fn refusal(reason: Refusal) -> Text {
   match reason {

@@ -21,3 +21,11 @@ text {
   text-anchor: middle;
   dominant-baseline: central;
 }
+
+.water { fill: none; stroke: #72aed0; stroke-width: 1.4; stroke-linejoin: round }
+.river { stroke-width: 7 }
+.tree { fill: #7fa866; stroke: #5d8a4d; stroke-width: 0.7 }
+
+.scale rect { fill: var(--paper); opacity: 0.8 }
+.scale path { fill: none; stroke: var(--ink) }
+.scale text { font-size: 11px; stroke: none }

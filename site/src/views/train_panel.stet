@@ -14,9 +14,7 @@ pub view TrainPanel(line: Survey) {
   <section class="consist" aria-label="The train">
     <header>
       <h2>"The train"</h2>
-      <strong>
-        "{engine.title} and {wagons.with_noun("wagon")}, {words.meters(train_length(engine, wagons))}"
-      </strong>
+      <strong>{words.consist(engine, wagons)}</strong>
     </header>
     <TrainPicture engine={engine} wagons={wagons}/>
     <GradientLimit line={line}/>
