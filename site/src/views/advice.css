@@ -11,6 +11,7 @@
 p { flex: 1; margin: 0; line-height: 1.3 }
 strong, span { display: block }
 .buttons { display: flex; flex: none; gap: 0.5rem }
+[aria-pressed="true"] { background: var(--level); color: var(--ink) }
 .pause { min-width: 4.5rem }
 
 @media (max-width: 46rem) {

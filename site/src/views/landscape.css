@@ -26,6 +26,6 @@ text {
 .river { stroke-width: 7 }
 .tree { fill: #7fa866; stroke: #5d8a4d; stroke-width: 0.7 }
 
-.scale rect { fill: var(--paper); opacity: 0.8 }
+.scale rect { fill: var(--paper) }
 .scale path { fill: none; stroke: var(--ink) }
 .scale text { font-size: 11px; stroke: none }

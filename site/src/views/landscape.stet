@@ -19,10 +19,10 @@ pub view Landscape(mountain: Mountain) {
   }
   for i, outline in @shapes.shadows key i { <path class="shadow" d={outline}/> }
   <Valley land={mountain.terrain()}/>
-  <ScaleBar/>
   for i, label in @shapes.labels key i {
     <text transform={label.transform}>{label.altitude}</text>
   }
+  <ScaleBar/>
 }
 
 view Valley(land: Terrain) {

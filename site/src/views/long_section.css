@@ -8,7 +8,15 @@ circle { fill: var(--livery); stroke: var(--card); stroke-width: 1.5 }
 text { font-size: 0.7rem; fill: var(--muted-foreground) }
 .altitude { text-anchor: end; dominant-baseline: central }
 .distance { text-anchor: middle }
-.goal { font: bold 0.8rem var(--font-heading); fill: var(--foreground); text-anchor: end }
+.goal { text-anchor: end }
+
+.goal, .caption {
+  font: bold 0.85rem var(--font-heading);
+  fill: var(--foreground);
+  stroke: var(--card);
+  stroke-width: 4;
+  paint-order: stroke;
+}
 
 .ground { fill: light-dark(#e9d8b2, #54452f) }
 .work { fill: var(--work); fill-opacity: 0.85 }

@@ -27,6 +27,7 @@ pub view LongSection(line: Survey) {
         <StillToClimb line={line} scales={@scales}/>
       </svg>
       mine = @scales.percent_down(F64(line.mine_height) / 1000.0)
+      <text class="caption" x="6" y="6">"The line from the side"</text>
       <circle cx="100%" cy="{mine}%" r="4.5"/>
       <text class="goal" x="100%" y="{mine}%" dx="-8" dy="-6">"Mine"</text>
     </svg>

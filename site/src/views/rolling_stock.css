@@ -1,4 +1,4 @@
-.iron { fill: #3b322c }
+.iron { fill: var(--iron, #3b322c) }
 .brass { fill: var(--level) }
 .window { fill: #fdeec2 }
 .paint, .planks, .straps { stroke: var(--ink); stroke-width: 0.2 }

@@ -1,4 +1,4 @@
-svg { width: 100%; height: 2.1rem }
+svg { width: 100%; height: 2.1rem; --iron: light-dark(#3b322c, #8d8178) }
 .rail { stroke: var(--muted-foreground); stroke-width: 0.5 }
 
 .limit {
