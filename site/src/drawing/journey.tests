@@ -1,5 +1,5 @@
 import ../rules/geometry { distance, distance_to_line }
-import ../rules/samples { plan_through }
+import ../rules/samples { FewPegs, plan_through }
 
 fn line_with_stubs(first: track.StubLength, second: track.StubLength) -> Survey {
   drawn = plan_through([(850, 400), (170, 270)], is_joined: true)
@@ -40,4 +40,18 @@ test "the engine never jumps or spins round" (first: track.StubLength, second: t
     expect distance(last.at, now.at) < 8.0 and last.facing.dot(now.facing) > 0.9
     last = now
   }
+}
+
+test "on any accepted line, the train stays on the rails and ends at the mine" (pegs: FewPegs) {
+  set_time_limit(120s)
+  line = Survey(samples.drawn(:santa_rosa, pegs, 60))
+  if line.verdict is not :accepted { return }
+
+  // A snapshot panics if a wheel is past either end of the track.
+  trip = Journey(line)
+  for tick in 0..100 { _ = trip.snapshot(trip.seconds() * F64(tick) / 100.0) }
+  end = trip.snapshot(trip.seconds())
+  expect (end.wagons + [end.engine]).any(
+    vehicle => distance(vehicle.at, line.plan.mountain.mine()) < 10.0
+  )
 }

@@ -29,6 +29,15 @@ pub type Survey {
   claim every stub in @stubs {
     @plan.mountain.engine.length + @wagons * train.wagon_length <= stub.length
   }
+  // It's the longest train that fits them all and that the engine can pull up these very rails.
+  claim is_longest_train(@wagons, @plan.mountain, @stubs, @rails)
+
+spec fn is_longest_train(wagons: Int, mountain: Mountain, stubs: [Stub], rails: Profile) -> Bool {
+  lengths = stubs.map(stub => stub.length)
+  wagons >= 0
+    and train.can_make_the_climb(mountain.engine, wagons, lengths, rails.steepest_climb())
+    and not train.can_make_the_climb(mountain.engine, wagons + 1, lengths, rails.steepest_climb())
+}
 
 pub fn Survey.new(plan: Plan) -> Survey {
   mountain = plan.mountain

@@ -1,6 +1,5 @@
 import ./geometry { distance }
-import ./plan { Peg }
-import ./samples { plan_through }
+import ./samples { FewPegs, drawn, plan_through }
 import ./track { Gradient }
 
 const two_zigzags = [(850, 400), (170, 270)]
@@ -24,17 +23,6 @@ test "a line that's long enough is refused if it crosses itself" {
   plan = plan_through([(900, 400), (200, 300), (700, 540)], is_joined: true)
   expect Survey(plan).verdict is :collides(_)
 }
-
-fn drawn(mountain: Mountain, pegs: [Peg], gradient: Gradient) -> Plan {
-  var plan = Plan { mountain, gradient, is_joined: true }
-  for peg in pegs {
-    plan = plan.after(:insert(0, peg.place())).after(:set_stub(0, peg.stub)) catch _ { continue }
-  }
-
-  plan
-}
-
-type FewPegs = List<Peg> where it.size <= 6
 
 test "any line keeps the rules, as measured on the map" (
   mountain: Mountain,

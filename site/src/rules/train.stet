@@ -30,7 +30,12 @@ pub fn wagons_pulled(engine: Engine, climb: Climb) -> Int {
   (engine.pull / (rolling_resistance + climb) - engine.tonnes) / wagon_tonnes
 }
 
-spec fn can_make_the_climb(engine: Engine, wagons: Int, stubs: [StubLength], climb: Int) -> Bool {
+pub spec fn can_make_the_climb(
+  engine: Engine,
+  wagons: Int,
+  stubs: [StubLength],
+  climb: Int,
+) -> Bool {
   (engine.tonnes + wagons * wagon_tonnes) * (rolling_resistance + climb) <= engine.pull
     and every stub in stubs { engine.length + wagons * wagon_length <= stub }
 }
