@@ -40,3 +40,18 @@ test "a dead end's slider stops where the map does" {
   tab.type("Dead end 1", "200")
   expect tab.is_visible("70 m") and tab.value("Dead end 1") == "70"
 }
+
+test "a slider that's dragged past the map's edge is saved where it stopped" {
+  tab = open_tab("/")
+  click_map(tab, 930.0, 460.0)
+  click_map(tab, 130.0, 430.0)
+  slider = tab.bounding_box(css("[aria-label='Dead end 1']"))
+  for i, share in [0.22, 0.5, 0.9] {
+    tab.point_at(css("[aria-label='Dead end 1']"), slider.width * share, slider.height / 2.0)
+    if i == 0 { tab.pointer_down() }
+  }
+
+  tab.pointer_up()
+  tab.reload()
+  expect tab.value("Dead end 1") == "70"
+}
