@@ -9,7 +9,7 @@ pub fn places_in(tab: BrowserTab, selector: Str) -> List<Point> {
   List.filled_by(numbers.size / 2, i => point(numbers[2 * i], numbers[2 * i + 1]))
 }
 
-fn numbers_in(text: Str) -> List<F64> {
+pub fn numbers_in(text: Str) -> List<F64> {
   var spaced = ""
   for c in text.chars {
     spaced.push_char(if c.is_digit() or c is '.' | '-' { c } else { ' ' })

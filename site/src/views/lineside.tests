@@ -26,3 +26,14 @@ test "the close view has the whole train, and follows it from the station's alti
   tab.click("Edit the line")
   expect tab.count(css(".lineside")) == 0 and tab.count(css(".long-section")) == 1
 }
+
+test "the engine faces the way that it does on the map" {
+  tab = open_tab("/")
+  for (title, faces_east) in [("Santa Rosa", true), ("El Nevado", false)] {
+    tab.click(title)
+    tab.click("Show an example")
+    tab.click("Run the train")
+    wagon = tab.bounding_boxes(css(".lineside .wagon"))[0]
+    expect (tab.bounding_box(css(".leader")).x > wagon.x) == faces_east
+  }
+}

@@ -32,3 +32,15 @@ test "a line that's too short is drawn ending below the mine, with the climb tha
   expect places_in(tab, ".to-come") == [point(764.0, -2425.6), point(1784.0, -2466.4)]
   expect places_in(tab, ".ground").has(point(764.0, -2466.4))
 }
+
+test "the mine's dot is where the rails end, between the right labels of altitude" {
+  tab = open_tab("/")
+  draw_two_zigzags(tab)
+  dot = tab.bounding_box(css(".chart circle"))
+  last_rails = tab.bounding_box(css(".grade:last-child"))
+  expect dot.overlaps(last_rails)
+
+  labels = tab.bounding_boxes(css(".altitude"))
+  expect tab.texts(css(".altitude")) == ["2,400", "2,425", "2,450", "2,475"]
+  expect labels[3].y < dot.y < labels[2].y
+}

@@ -55,3 +55,12 @@ test "a slider that's dragged past the map's edge is saved where it stopped" {
   tab.reload()
   expect tab.value("Dead end 1") == "70"
 }
+
+test "the engine's pull goes by the steepest climb, if that's less than is posted" {
+  tab = open_tab("/")
+  tab.type("Posted gradient", "60")
+  click_map(tab, 130.0, 530.0)
+
+  // This runs downhill. On the level, 9,000 kg moves 1,800 tonnes, of which the engine is 60.
+  expect tab.is_visible("The steepest climb is only 0.0%.") and tab.is_visible("pulls 87")
+}
