@@ -59,7 +59,7 @@ pub fn spans_of(plan: Plan) -> List<Span> {
     leg.extend(corners[next_corner..=stub.peg])
     leg.extend([lead, stub.switch])
     spans.append(measure_leg(:leg(i + 1), leg, terrain))
-    spans.append(measure(:stub(i + 1), [stub.switch, stub.buffer()], stub.length, terrain))
+    spans.append(measure_stub(:stub(i + 1), stub, terrain))
     leg = [stub.switch, lead]
     next_corner = stub.peg + 2
   }
@@ -68,22 +68,23 @@ pub fn spans_of(plan: Plan) -> List<Span> {
   spans + measure_leg(:leg(stubs.size + 1), leg, terrain)
 }
 
-// The length is rounded down, so the real slope is never more than the one that's worked out.
+// A span is measured straight from post to post, which on a curve is less than the way round.
 fn measure_leg(section: Section, corners: [Point], terrain: Terrain) -> List<Span> {
-  line = curves.rounded(corners)
-  measure(section, line, curves.length_of(line).floor().to_int_clamped(), terrain)
+  posts = curves.paced(curves.rounded(corners), F64(longest_span)).map(at => post_at(at, terrain))
+  List.filled_by(posts.size - 1, i => Span(section, posts[i], posts[i + 1]))
 }
 
-fn measure(section: Section, line: [Point], length: Int, terrain: Terrain) -> List<Span> {
+fn measure_stub(section: Section, stub: Stub, terrain: Terrain) -> List<Span> {
   var spans = List<Span>()
-  var from = Post { at: line[0], ground: terrain.ground(line[0]) }
-  for start in 0..length by longest_span {
-    end = min(start + longest_span, length)
-    at = if end == length { line[line.size - 1] } else { curves.place_along(line, F64(end)) }
-    to = Post { at, ground: terrain.ground(at) }
-    spans.push(Span { section, length: end - start, from, to })
+  var from = post_at(stub.switch, terrain)
+  for start in 0..stub.length by longest_span {
+    end = min(start + longest_span, stub.length)
+    to = post_at(stub.switch + stub.direction * F64(end), terrain)
+    spans.push(Span(section, from, to))
     from = to
   }
 
   spans
 }
+
+fn post_at(at: Point, terrain: Terrain) -> Post { Post { at, ground: terrain.ground(at) } }

@@ -1,5 +1,5 @@
 // Lines on the map, as lists of places.
-import ./geometry { Point, distance, heading }
+import ./geometry { Point, distance, heading, whole_meters }
 
 // A curve begins at most this many meters before its corner.
 const widest_curve = 50.0
@@ -25,22 +25,32 @@ pub fn rounded(corners: [Point]) -> List<Point> {
   line
 }
 
-pub fn length_of(line: [Point]) -> F64 {
-  var length = 0.0
-  for i in 1..line.size { length += distance(line[i - 1], line[i]) }
-  length
-}
+// Steps along a line as a pair of dividers would, so each place is `pace` meters straight from the
+// one before. The last step takes what's left, which is from 1 m up to a meter more than a pace.
+pub fn paced(line: [Point], pace: F64) -> List<Point> {
+  require line.size >= 2
 
-// The place that's so many meters along a line, or its end if the line is shorter than that.
-pub fn place_along(line: [Point], meters: F64) -> Point {
-  require line.size >= 1
-
-  var left = meters
+  var at = line[0]
+  var places: List<Point> = [at]
   for i in 1..line.size {
-    piece = distance(line[i - 1], line[i])
-    if left < piece { return line[i - 1].mix(line[i], left / piece) }
-    left -= piece
+    while distance(at, line[i]) >= pace {
+      at = step_onto(line[i - 1], line[i], at, pace)
+      places.push(at)
+    }
   }
 
-  line[line.size - 1]
+  end = line[line.size - 1]
+  if places.size > 1 and whole_meters(at, end) == 0 { _ = places.pop() }
+  places.push(end)
+  places
+}
+
+// The place between `from` and `to` that's a pace ahead of `at`.
+fn step_onto(from: Point, to: Point, at: Point, pace: F64) -> Point {
+  ahead = heading(from, to)
+  aside = ahead.cross(at - from)
+  along = ahead.dot(at - from) + max(pace * pace - aside * aside, 0.0).sqrt()
+
+  // Where two curves meet, the piece between them may be too short to have a true heading.
+  from + ahead * min(along, distance(from, to))
 }

@@ -10,6 +10,11 @@ pub fn point(x: F64, y: F64) -> Point { vectors.vec2(x, y) }
 
 pub fn distance(from: Point, to: Point) -> F64 { (to - from).length() }
 
+// A distance rounded down. One that falls short of a whole meter only by a rounding error counts.
+pub fn whole_meters(from: Point, to: Point) -> Int {
+  (distance(from, to) + 1e-7).floor().to_int_clamped()
+}
+
 // A step of one meter from one place toward another.
 pub fn heading(from: Point, to: Point) -> Point { (to - from).normalize_or_zero() }
 

@@ -1,5 +1,6 @@
 // The height of the rails along a line. Nothing but `fit` can make a Profile, so no part of the
 // page can hold track that's too steep.
+import ./geometry { distance }
 import ./track { Gradient, Span, reach }
 
 // Span i runs from heights[i] to heights[i + 1].
@@ -17,6 +18,14 @@ pub type Profile {
   claim every i in 0..@spans.size {
     if @spans[i].section is :stub(_) { @heights[i + 1] == @heights[i] }
   }
+
+// Nobody would find any track too steep with a ruler on the map. The two micrometers are for rounding.
+pub proof fn keeps_the_gradient_on_the_map(rails: Profile, i: Int) {
+  require 0 <= i < rails.spans.size
+  spec rise = (rails.heights[i + 1] - rails.heights[i]).abs()
+  spec run = distance(rails.spans[i].from.at, rails.spans[i].to.at)
+  claim F64(rise) <= F64(rails.gradient) * (run + 2e-6)
+}
 
 // Lays rails from the height `start`, ending each span as near to its wish as the gradient lets it.
 // If there's a goal and enough track to get there, the rails end exactly at it.

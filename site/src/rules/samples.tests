@@ -1,4 +1,5 @@
 // Track for the rules' tests to work on.
+import random
 import ./geometry { point }
 import ./mountains { Mountain }
 import ./plan { Peg, Plan }
@@ -8,12 +9,7 @@ import ./track { Gradient, Post, Section, Span }
 pub fn spans_over(grounds: [Int], section: Section = :leg(1)) -> List<Span> {
   posts =
     List.filled_by(grounds.size, i => Post { at: point(F64(i) * 10.0, 0.0), ground: grounds[i] })
-  List.filled_by(posts.size - 1, i => Span {
-    section,
-    length: 10,
-    from: posts[i],
-    to: posts[i + 1],
-  })
+  List.filled_by(posts.size - 1, i => Span(section, posts[i], posts[i + 1]))
 }
 
 pub fn plan_through(places: [(Int, Int)], is_joined: Bool = false) -> Plan {
@@ -31,3 +27,21 @@ pub fn drawn(mountain: Mountain, pegs: [Peg], gradient: Gradient) -> Plan {
 }
 
 pub type FewPegs = List<Peg> where it.size <= 6
+
+// An open line of short stretches, which bends as hard as it may and reverses now and then. Pegs
+// that are scattered over the whole map hardly ever make a tight curve or a near miss.
+pub fn winding(seed: Int) -> Plan {
+  var rng = random.new(seed)
+  var plan = Plan { mountain: Mountain.all[rng.below(3)], gradient: rng.between(20, 60) }
+  var degrees = rng.below(360), side = 1
+  for _ in 0..rng.between(2, 12) {
+    if rng.chance(0.3) { side = -side }
+    degrees += side * if rng.chance(0.3) { rng.between(60, 180) } else { 60 - rng.below(8).pow(2) }
+    angle = F64(degrees).to_radians()
+    to = plan.railhead() + point(angle.cos(), angle.sin()) * F64(40 + rng.below(9).pow(2))
+    (peg, stub) = (plan.pegs.size, rng.between(30, 200))
+    plan = plan.after(:insert(peg, to)).after(:set_stub(peg, stub)) catch _ { continue }
+  }
+
+  plan
+}

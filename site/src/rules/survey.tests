@@ -1,5 +1,6 @@
 import ./geometry { distance }
-import ./samples { FewPegs, drawn, plan_through }
+import ./link
+import ./samples { FewPegs, drawn, plan_through, winding }
 import ./track { Gradient }
 
 const two_zigzags = [(850, 400), (170, 270)]
@@ -55,4 +56,24 @@ test "any line keeps the rules, as measured on the map" (
   }
 
   expect climb <= gradient and survey.wagons == next - 1
+}
+
+// Measures straight from post to post, and takes no notice of the lengths that were recorded.
+fn expect_posted_gradient(survey: Survey) {
+  for i, span in survey.rails.spans {
+    rise = F64((survey.rails.heights[i + 1] - survey.rails.heights[i]).abs())
+    expect rise <= F64(survey.plan.gradient) * (distance(span.from.at, span.to.at) + 1e-6)
+  }
+}
+
+test "the tight curve beside a switch is no steeper than is posted" {
+  pegs =
+    "885-402-200.557-332-159.501-373-200.229-259-126.100-274-30.136-227-121.536-222-81.559-165-30"
+  survey = Survey(link.decode("infiernillo.44.joined.{pegs}") else panic("the link is damaged"))
+  expect survey.verdict == :accepted
+  expect_posted_gradient(survey)
+}
+
+test "no winding line is steeper than is posted" (seed: Int) {
+  expect_posted_gradient(Survey(winding(seed)))
 }

@@ -1,6 +1,6 @@
 // The pieces that a line is measured in. Lengths are whole meters and heights are whole
 // millimeters, so the rules about them are exact.
-import ./geometry { Point }
+import ./geometry { Point, distance, whole_meters }
 
 // A line is leg 1, stub 1, leg 2, stub 2 and so on, and ends with a leg. A stub is the dead end in
 // which the train reverses.
@@ -20,8 +20,19 @@ pub type SpanLength = Int where 1 <= it <= longest_span
 // A place where the height of the ground was taken.
 pub data Post { at: Point, ground: Int }
 
-// The track between two posts.
-pub data Span { section: Section, length: SpanLength, from: Post, to: Post }
+// The straight track between two posts.
+pub type Span {
+  pub readonly section: Section,
+  pub readonly length: SpanLength,
+  pub readonly from: Post,
+  pub readonly to: Post,
+}
+  // Its length is the one on the map, rounded down, so it's never steeper than it's reckoned to be.
+  claim F64(@length) - 1e-6 <= distance(@from.at, @to.at) < F64(@length) + 1.0
+
+pub fn Span.new(section: Section, from: Post, to: Post) -> Span {
+  Span { section, length: whole_meters(from.at, to.at), from, to }
+}
 
 // Millimeters of rise for each meter of track, so 40 is 4%.
 pub type Gradient = Int where 20 <= it <= 60
