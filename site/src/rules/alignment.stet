@@ -1,10 +1,12 @@
 // Turns a plan's pegs into track on the map: a curve at each gentle turn, and a zigzag at each
 // sharp one.
 import ./curves
-import ./geometry { Point, heading, map_height, map_width }
+import ./geometry { Point, heading, map_height, map_width, whole_meters }
 import ./plan { Plan }
 import ./terrain { Terrain }
-import ./track { Post, Section, Span, StubLength, longest_span, longest_stub, shortest_stub }
+import ./track {
+  Post, Section, Span, StubLength, length_in, longest_span, longest_stub, shortest_stub,
+}
 
 // A train can follow a turn of up to this many degrees. At a sharper one, it has to reverse.
 pub const sharpest_turn = 60.0
@@ -12,15 +14,21 @@ pub const sharpest_turn = 60.0
 // Both legs meet a dead end in line with it, for about this many meters.
 const switch_lead = 12.0
 
-// A dead end, which begins at a switch on the peg with this index.
+// A dead end, which begins at a switch on the peg with this index. Its direction is one meter
+// long.
 pub data Stub { peg: Int, switch: Point, direction: Point, length: StubLength }
+  where 0.0 <= switch.x <= F64(map_width)
+    and 0.0 <= switch.y <= F64(map_height)
+    and (direction.dot(direction) - 1.0).abs() <= 1e-12
 
-pub fn Stub.buffer(self) -> Point { @switch + @direction * F64(@length) }
+pub fn Stub.buffer(self) -> Point { @place_at(@length) }
+
+fn Stub.place_at(self, meters: Int) -> Point { @switch + @direction * F64(meters) }
 
 // The allowed length that's nearest to the one that's wanted. A dead end stops at the map's edge.
 pub fn Stub.length_near(self, wanted: Int) -> StubLength {
   for length in reverse shortest_stub..=wanted.clamp(shortest_stub, longest_stub) {
-    end = @switch + @direction * F64(length)
+    end = @place_at(length)
     if 0.0 <= end.x <= F64(map_width) and 0.0 <= end.y <= F64(map_height) { return length }
   }
 
@@ -45,8 +53,19 @@ pub fn stubs_of(plan: Plan) -> List<Stub> {
 }
 
 // All the track, in the order in which a train first runs over it.
-pub fn spans_of(plan: Plan) -> List<Span> {
-  if plan.is_blank() { return [] }
+pub type Alignment { pub readonly stubs: List<Stub>, pub readonly spans: List<Span> }
+  claim are_laid(@stubs, @spans)
+
+// Each dead end has just as much track as its length says, and there's track for no other.
+pub spec fn are_laid(stubs: [Stub], spans: [Span]) -> Bool {
+  every number: Int {
+    length_in(spans, :stub(number))
+      == if 1 <= number <= stubs.size { Int(stubs[number - 1].length) } else { 0 }
+  }
+}
+
+pub fn Alignment.new(plan: Plan) -> Alignment {
+  if plan.is_blank() { return Alignment { stubs: [], spans: [] } }
 
   terrain = plan.mountain.terrain()
   corners = plan.corners()
@@ -55,6 +74,8 @@ pub fn spans_of(plan: Plan) -> List<Span> {
   var leg: List<Point> = [corners[0]]
   var next_corner = 1
   for i, stub in stubs {
+    invariant are_laid(stubs[..i], spans)
+
     lead = stub.switch - stub.direction * switch_lead
     leg.extend(corners[next_corner..=stub.peg])
     leg.extend([lead, stub.switch])
@@ -65,26 +86,64 @@ pub fn spans_of(plan: Plan) -> List<Span> {
   }
 
   leg.extend(corners[next_corner..])
-  spans + measure_leg(:leg(stubs.size + 1), leg, terrain)
+  spans.append(measure_leg(:leg(stubs.size + 1), leg, terrain))
+  Alignment { stubs, spans }
 }
 
 // A span is measured straight from post to post, which on a curve is less than the way round.
 fn measure_leg(section: Section, corners: [Point], terrain: Terrain) -> List<Span> {
+  claim every span in result { span.section == section }
+
   posts = curves.paced(curves.rounded(corners), F64(longest_span)).map(at => post_at(at, terrain))
   List.filled_by(posts.size - 1, i => Span(section, posts[i], posts[i + 1]))
 }
 
 fn measure_stub(section: Section, stub: Stub, terrain: Terrain) -> List<Span> {
+  claim every span in result { span.section == section }
+  claim length_in(result, section) == stub.length
+
   var spans = List<Span>()
-  var from = post_at(stub.switch, terrain)
-  for start in 0..stub.length by longest_span {
+  var from = post_at(stub.place_at(0), terrain), start = 0
+  while start < stub.length {
+    invariant 0 <= start <= stub.length and length_in(spans, section) == start
+    invariant identical(from.at, stub.place_at(start))
+
     end = min(start + longest_span, stub.length)
-    to = post_at(stub.switch + stub.direction * F64(end), terrain)
-    spans.push(Span(section, from, to))
-    from = to
+    to = post_at(stub.place_at(end), terrain)
+    proof rounding_loses_no_meter(stub, start, end)
+    span = Span(section, from, to)
+    prove span.length == end - start
+    spans.push(span)
+    (from, start) = (to, end)
   }
 
   spans
+}
+
+// The floats that place two posts in a dead end are never far enough off to change its length.
+proof fn rounding_loses_no_meter(stub: Stub, start: Int, end: Int) {
+  require 0 <= start < end <= longest_stub, end - start <= longest_span
+  claim whole_meters(stub.place_at(start), stub.place_at(end)) == end - start
+
+  spec step = stub.place_at(end) - stub.place_at(start)
+  spec meters = F64(end - start)
+  prove stub.direction.x.abs() <= 1.001 and stub.direction.y.abs() <= 1.001
+  prove (step.x - stub.direction.x * meters).abs() <= 1e-11
+  prove (step.y - stub.direction.y * meters).abs() <= 1e-11
+  step_is_as_long(step, stub.direction, meters)
+}
+
+proof fn step_is_as_long(step: Point, direction: Point, meters: F64) {
+  require 1.0 <= meters <= 10.0, direction.x.abs() <= 1.001, direction.y.abs() <= 1.001
+  require (direction.dot(direction) - 1.0).abs() <= 1e-12
+  require (step.x - direction.x * meters).abs() <= 1e-11
+  require (step.y - direction.y * meters).abs() <= 1e-11
+  claim (step.length() - meters).abs() <= 1e-8
+
+  prove step.x.abs() <= 11.0 and step.y.abs() <= 11.0
+  prove (step.x * step.x - direction.x * direction.x * meters * meters).abs() <= 1e-9
+  prove (step.y * step.y - direction.y * direction.y * meters * meters).abs() <= 1e-9
+  prove (step.dot(step) - meters * meters).abs() <= 4e-9
 }
 
 fn post_at(at: Point, terrain: Terrain) -> Post { Post { at, ground: terrain.ground(at) } }

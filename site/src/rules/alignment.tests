@@ -1,6 +1,8 @@
 import ./geometry { distance, point }
 import ./samples { plan_through }
 
+fn spans_of(plan: Plan) -> List<Span> { Alignment(plan).spans }
+
 fn sections(spans: [Span]) -> List<Section> { Map.of(spans, span => (span.section, true)).keys() }
 
 test "a straight leg is measured every 10 m from the station" {

@@ -1,8 +1,10 @@
-import ./alignment { spans_of }
+import ./alignment { Alignment }
 import ./geometry { distance, point }
 import ./samples { plan_through }
 
-fn collision(places: [(Int, Int)]) -> Point? { find_collision(spans_of(plan_through(places))) }
+fn collision(places: [(Int, Int)]) -> Point? {
+  find_collision(Alignment(plan_through(places)).spans)
+}
 
 test "legs may meet at a switch" {
   expect collision([(730, 430), (200, 350), (730, 270)]) is none

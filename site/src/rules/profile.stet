@@ -19,9 +19,11 @@ pub type Profile {
     if @spans[i].section is :stub(_) { @heights[i + 1] == @heights[i] }
   }
 
-// Nobody would find any track too steep with a ruler on the map. The two micrometers are for rounding.
+// Nobody would find any track too steep with a ruler on the map. The two micrometers are for
+// rounding.
 pub proof fn keeps_the_gradient_on_the_map(rails: Profile, i: Int) {
   require 0 <= i < rails.spans.size
+
   spec rise = (rails.heights[i + 1] - rails.heights[i]).abs()
   spec run = distance(rails.spans[i].from.at, rails.spans[i].to.at)
   claim F64(rise) <= F64(rails.gradient) * (run + 2e-6)

@@ -1,5 +1,5 @@
 // Everything that follows from a plan: its rails, its bill, its train, and whether it's accepted.
-import ./alignment { Stub }
+import ./alignment { Alignment, Stub, are_laid }
 import ./balance
 import ./bill { Bill }
 import ./clearance
@@ -7,7 +7,7 @@ import ./geometry { Point }
 import ./mountains { Mountain }
 import ./plan { Plan }
 import ./profile { Profile }
-import ./track { Span, reach }
+import ./track { Span, length_in, reach }
 import ./train
 
 pub type Verdict = accepted | unfinished | too_short(meters: Int) | collides(at: Point)
@@ -29,6 +29,14 @@ pub type Survey {
   claim every stub in @stubs {
     @plan.mountain.engine.length + @wagons * train.wagon_length <= stub.length
   }
+  // Those are the dead ends that have been laid, so it fits the level track that's really there.
+  claim are_laid(@stubs, @rails.spans)
+  claim every span in @rails.spans {
+    if span.section is :stub(_) {
+      @plan.mountain.engine.length + @wagons * train.wagon_length
+        <= length_in(@rails.spans, span.section)
+    }
+  }
   // It's the longest train that fits them all and that the engine can pull up these very rails.
   claim is_longest_train(@wagons, @plan.mountain, @stubs, @rails)
 
@@ -41,8 +49,8 @@ spec fn is_longest_train(wagons: Int, mountain: Mountain, stubs: [Stub], rails: 
 
 pub fn Survey.new(plan: Plan) -> Survey {
   mountain = plan.mountain
-  stubs = alignment.stubs_of(plan)
-  spans = alignment.spans_of(plan)
+  laid = Alignment(plan)
+  (stubs, spans) = (laid.stubs, laid.spans)
   station_height = mountain.terrain().ground(mountain.station())
   mine_height = mountain.terrain().ground(mountain.mine())
 

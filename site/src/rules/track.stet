@@ -31,6 +31,8 @@ pub type Span {
   claim F64(@length) - 1e-6 <= distance(@from.at, @to.at) < F64(@length) + 1.0
 
 pub fn Span.new(section: Section, from: Post, to: Post) -> Span {
+  claim result.length == whole_meters(from.at, to.at)
+
   Span { section, length: whole_meters(from.at, to.at), from, to }
 }
 
@@ -45,6 +47,11 @@ pub fn Span.allowance(self, gradient: Gradient) -> Size {
 // The most that the rails may rise or fall along all of these spans.
 pub fn reach(spans: [Span], gradient: Gradient) -> Int {
   spans.sum(span => Int(span.allowance(gradient)))
+}
+
+// How many meters of track these spans have in one section.
+pub spec fn length_in(spans: [Span], section: Section) -> Int {
+  spans.sum(span => if span.section == section { Int(span.length) } else { 0 })
 }
 
 pub const shortest_stub = 30
