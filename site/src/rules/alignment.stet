@@ -36,6 +36,11 @@ pub fn Stub.length_near(self, wanted: Int) -> StubLength {
 }
 
 pub fn stubs_of(plan: Plan) -> List<Stub> {
+  // Each one is at a corner that has more track after it.
+  claim every stub in result {
+    0 <= stub.peg < plan.corners().size - 2 and identical(stub.switch, plan.corners()[stub.peg + 1])
+  }
+
   corners = plan.corners()
   var stubs = List<Stub>()
   for i in 1..corners.size - 1 {
@@ -55,6 +60,7 @@ pub fn stubs_of(plan: Plan) -> List<Stub> {
 // All the track, in the order in which a train first runs over it.
 pub type Alignment { pub readonly stubs: List<Stub>, pub readonly spans: List<Span> }
   claim are_laid(@stubs, @spans)
+  claim is_unbroken(@stubs, @spans)
 
 // Each dead end has just as much track as its length says, and there's track for no other.
 pub spec fn are_laid(stubs: [Stub], spans: [Span]) -> Bool {
@@ -64,7 +70,45 @@ pub spec fn are_laid(stubs: [Stub], spans: [Span]) -> Bool {
   }
 }
 
+// A train can run from each span to the next. It gets from one leg to another only by a dead end,
+// which it enters and leaves at the switch.
+pub spec fn is_unbroken(stubs: [Stub], spans: [Span]) -> Bool {
+  every i in 1..spans.size { leads_to(spans[i - 1], spans[i], stubs) }
+}
+
+spec fn leads_to(span: Span, next: Span, stubs: [Stub]) -> Bool {
+  match (span.section, next.section) {
+    (:leg(leg), :stub(stub)) =>
+      stub == leg and is_switch(span.to, stub, stubs) and is_switch(next.from, stub, stubs)
+    (:stub(stub), :leg(leg)) => leg == stub + 1 and is_switch(next.from, stub, stubs)
+    else => next.section == span.section and identical(next.from, span.to)
+  }
+}
+
+spec fn is_switch(post: Post, number: Int, stubs: [Stub]) -> Bool {
+  1 <= number <= stubs.size and post.at == stubs[number - 1].switch
+}
+
+// The track sets out from the station and ends at the railhead, and each post has the height of the
+// mountain where it stands.
+pub spec fn follows(plan: Plan, spans: [Span]) -> Bool {
+  if plan.is_blank() { return spans.is_empty() }
+  spans.size > 0
+    and identical(spans[0].from.at, plan.mountain.station())
+    and identical(spans[spans.size - 1].to.at, plan.railhead())
+    and are_grounded(spans, plan.mountain.terrain())
+}
+
+spec fn are_grounded(spans: [Span], terrain: Terrain) -> Bool {
+  every span in spans {
+    span.from.ground == terrain.ground(span.from.at)
+      and span.to.ground == terrain.ground(span.to.at)
+  }
+}
+
 pub fn Alignment.new(plan: Plan) -> Alignment {
+  claim follows(plan, result.spans)
+
   if plan.is_blank() { return Alignment { stubs: [], spans: [] } }
 
   terrain = plan.mountain.terrain()
@@ -75,6 +119,16 @@ pub fn Alignment.new(plan: Plan) -> Alignment {
   var next_corner = 1
   for i, stub in stubs {
     invariant are_laid(stubs[..i], spans)
+    invariant is_unbroken(stubs, spans) and are_grounded(spans, terrain)
+    invariant leg.size > 0 and next_corner < corners.size
+    invariant if i == 0 {
+      spans.is_empty() and identical(leg[0], corners[0])
+    } else {
+      spans.size > 0
+        and identical(spans[0].from.at, corners[0])
+        and spans[spans.size - 1].section == :stub(i)
+        and identical(leg[0], stubs[i - 1].switch)
+    }
 
     lead = stub.switch - stub.direction * switch_lead
     leg.extend(corners[next_corner..=stub.peg])
@@ -90,27 +144,47 @@ pub fn Alignment.new(plan: Plan) -> Alignment {
   Alignment { stubs, spans }
 }
 
+spec fn is_one_section(spans: [Span], section: Section, terrain: Terrain) -> Bool {
+  spans.size > 0
+    and are_grounded(spans, terrain)
+    and (every span in spans { span.section == section })
+    and every i in 1..spans.size { identical(spans[i].from, spans[i - 1].to) }
+}
+
 // A span is measured straight from post to post, which on a curve is less than the way round.
 fn measure_leg(section: Section, corners: [Point], terrain: Terrain) -> List<Span> {
-  claim every span in result { span.section == section }
+  claim is_one_section(result, section, terrain)
+  claim identical(result[0].from.at, corners[0])
+  claim identical(result[result.size - 1].to.at, corners[corners.size - 1])
 
   posts = curves.paced(curves.rounded(corners), F64(longest_span)).map(at => post_at(at, terrain))
   List.filled_by(posts.size - 1, i => Span(section, posts[i], posts[i + 1]))
 }
 
 fn measure_stub(section: Section, stub: Stub, terrain: Terrain) -> List<Span> {
-  claim every span in result { span.section == section }
+  claim is_one_section(result, section, terrain)
+  claim result[0].from.at == stub.switch
   claim length_in(result, section) == stub.length
 
+  prove stub.direction.x.abs() <= 1.001 and stub.direction.y.abs() <= 1.001
+  prove stub.place_at(0) == stub.switch
   var spans = List<Span>()
   var from = post_at(stub.place_at(0), terrain), start = 0
   while start < stub.length {
     invariant 0 <= start <= stub.length and length_in(spans, section) == start
-    invariant identical(from.at, stub.place_at(start))
+    invariant identical(from.at, stub.place_at(start)) and from.ground == terrain.ground(from.at)
+    invariant if start == 0 {
+      spans.is_empty()
+    } else {
+      is_one_section(spans, section, terrain)
+        and identical(spans[0].from.at, stub.place_at(0))
+        and identical(spans[spans.size - 1].to, from)
+    }
 
     end = min(start + longest_span, stub.length)
     to = post_at(stub.place_at(end), terrain)
     proof rounding_loses_no_meter(stub, start, end)
+    prove whole_meters(from.at, to.at) == end - start
     span = Span(section, from, to)
     prove span.length == end - start
     spans.push(span)

@@ -1,5 +1,5 @@
 // Everything that follows from a plan: its rails, its bill, its train, and whether it's accepted.
-import ./alignment { Alignment, Stub, are_laid }
+import ./alignment { Alignment, Stub, are_laid, follows, is_unbroken }
 import ./balance
 import ./bill { Bill }
 import ./clearance
@@ -7,7 +7,7 @@ import ./geometry { Point }
 import ./mountains { Mountain }
 import ./plan { Plan }
 import ./profile { Profile }
-import ./track { Span, length_in, reach }
+import ./track { Post, Span, length_in, reach }
 import ./train
 
 pub type Verdict = accepted | unfinished | too_short(meters: Int) | collides(at: Point)
@@ -23,6 +23,15 @@ pub type Survey {
 }
   // With a Profile's own claims, this says that no track exceeds the gradient that the plan posts.
   claim @rails.gradient == @plan.gradient
+  // The rails are one line that follows the plan, and they start on the ground at the station.
+  claim follows(@plan, @rails.spans) and is_unbroken(@stubs, @rails.spans)
+  claim @rails.heights[0] == @plan.mountain.terrain().ground(@plan.mountain.station())
+  // The height that they aim for is that of the ground at the mine, where a joined line ends.
+  claim @mine_height == @plan.mountain.terrain().ground(@plan.mountain.mine())
+  claim if @plan.is_joined {
+    @rails.spans.last() is some(last)
+      and identical(last.to, Post { at: @plan.mountain.mine(), ground: @mine_height })
+  }
   // A line is never accepted with its rails ending below the mine, or above it.
   claim if @verdict is :accepted { @plan.is_joined and @rails.end_height() == @mine_height }
   // The train never hangs out of any of the line's dead ends.

@@ -44,7 +44,8 @@ test "any line keeps the rules, as measured on the map" (
 
   var climb = 0
   for i, span in spans {
-    while heights[i + 1] - heights[i] > climb * span.length { climb += 1 }
+    meters = (distance(span.from.at, span.to.at) + 1e-7).to_int_clamped()
+    while heights[i + 1] - heights[i] > climb * meters { climb += 1 }
   }
 
   // Couple on wagons one at a time, until the next wouldn't fit or wouldn't move.
@@ -55,6 +56,7 @@ test "any line keeps the rules, as measured on the map" (
     next += 1
   }
 
+  expect_posted_gradient(survey)
   expect climb <= gradient and survey.wagons == next - 1
 }
 
