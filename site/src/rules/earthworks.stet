@@ -26,8 +26,32 @@ pub fn work_at(depth: Int) -> Work {
   if depth >= -highest_embankment { :embankment } else { :viaduct }
 }
 
+// How much of one kind of work a span calls for. Its figures are written out apart from the code's,
+// so that a slip in either is noticed.
+pub spec fn quantity_due(work: Work, depth: Int, length: Int) -> Int {
+  height = -depth
+  match work {
+    :cutting if 0 <= depth <= 12_000 => volume(depth, 5000, 5000 + 2 * depth, length)
+    :embankment if 0 < height <= 10_000 => volume(height, 5000, 5000 + 3 * height, length)
+    :tunnel if depth > 12_000 => length
+    :viaduct if height > 10_000 => length
+    :rails => length
+    else => 0
+  }
+}
+
+// To the nearest cubic meter, for a cross section that's a trapezoid in millimeters.
+spec fn volume(thickness: Int, narrow_side: Int, wide_side: Int, meters: Int) -> Int {
+  (thickness * ((narrow_side + wide_side) / 2) * meters + 500_000) / 1_000_000
+}
+
 // A cutting's sides slope at 1 in 1. Loose fill won't stand so steeply, and slopes at 1 in 1.5.
 pub fn job_at(depth: Int, length: SpanLength) -> Job {
+  claim result.work != :rails and result.quantity == quantity_due(result.work, depth, length)
+  claim every other: Work {
+    other == result.work or other == :rails or quantity_due(other, depth, length) == 0
+  }
+
   work = work_at(depth)
   thickness = depth.abs()
   quantity = match work {

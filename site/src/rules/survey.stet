@@ -1,7 +1,7 @@
 // Everything that follows from a plan: its rails, its bill, its train, and whether it's accepted.
 import ./alignment { Alignment, Stub, are_laid, follows, is_unbroken }
 import ./balance
-import ./bill { Bill }
+import ./bill { Bill, is_price_of }
 import ./clearance
 import ./geometry { Point }
 import ./mountains { Mountain }
@@ -34,6 +34,8 @@ pub type Survey {
   }
   // A line is never accepted with its rails ending below the mine, or above it.
   claim if @verdict is :accepted { @plan.is_joined and @rails.end_height() == @mine_height }
+  // The bill is for these very rails.
+  claim is_price_of(@bill, @rails)
   // The train never hangs out of any of the line's dead ends.
   claim every stub in @stubs {
     @plan.mountain.engine.length + @wagons * train.wagon_length <= stub.length
