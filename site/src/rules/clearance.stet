@@ -5,8 +5,11 @@ import ./track { Section, Span, longest_span }
 // Two tracks have to be this many meters apart.
 const clearance = 6.0
 
-// Tracks that meet at a switch have this many meters of leg, between them, in which to draw apart.
+// Two legs that meet at a switch have this many meters, between them, in which to draw apart.
 const parting_length = 200
+
+// Spans that have no more than this much leg between their starts are neighbors on one track.
+const neighborhood = 2 * longest_span
 
 // `chainage` is how many meters of leg come before the span.
 data Piece { span: Span, chainage: Int }
@@ -35,26 +38,36 @@ pub fn find_collision(spans: [Span]) -> Point? {
 
 fn collide(a: Piece, b: Piece) -> Bool {
   if not (ends_near(a.span, b.span) or ends_near(b.span, a.span)) { return false }
-  if (a.chainage - b.chainage).abs() > parting_length { return true }
-  if a.span.section == b.span.section { return false }
-  if not share_a_switch(a.span.section, b.span.section) { return true }
-  straddles(a.span, b.span) and straddles(b.span, a.span)
+
+  apart = (a.chainage - b.chainage).abs()
+  match (a.span.section, b.span.section) {
+    (:leg(first), :leg(second)) if (first - second).abs() == 1 => apart > parting_length
+      or if first < second { cross(a.span, b.span) } else { cross(b.span, a.span) }
+    (first, second) => apart > neighborhood or not run_together(first, second)
+  }
 }
 
 fn ends_near(a: Span, b: Span) -> Bool {
   [a.from.at, a.to.at].any(end => distance_to_line(end, b.from.at, b.to.at) < clearance)
 }
 
-fn share_a_switch(a: Section, b: Section) -> Bool {
+fn run_together(a: Section, b: Section) -> Bool {
   match (a, b) {
-    (:leg(first), :leg(second)) => (first - second).abs() == 1
     (:leg(leg), :stub(stub)) | (:stub(stub), :leg(leg)) => stub <= leg <= stub + 1
-    (:stub(_), :stub(_)) => false
+    else => a == b
   }
 }
 
-// Whether a's ends are on opposite sides of b, by more than rounding could explain.
-fn straddles(a: Span, b: Span) -> Bool {
-  along = b.to.at - b.from.at
-  along.cross(a.from.at - b.from.at) * along.cross(a.to.at - b.from.at) < -1e-6
+// Each leg is followed away from the switch, since they may leave it as one track and then part.
+fn cross(arriving: Span, leaving: Span) -> Bool {
+  reaches(arriving.to.at, arriving.from.at, leaving)
+    and reaches(leaving.from.at, leaving.to.at, arriving)
+}
+
+// Whether a step starts to one side of a span's line, and ends on it or beyond it.
+fn reaches(from: Point, to: Point, span: Span) -> Bool {
+  rounding = 1e-6
+  along = span.to.at - span.from.at
+  (before, after) = (along.cross(from - span.from.at), along.cross(to - span.from.at))
+  before.abs() > rounding and after * before.sign() <= rounding
 }
