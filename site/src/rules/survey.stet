@@ -34,6 +34,9 @@ pub type Survey {
   }
   // A line is never accepted with its rails ending below the mine, or above it.
   claim if @verdict is :accepted { @plan.is_joined and @rails.end_height() == @mine_height }
+  // Nor is one accepted if it was found to run into itself. Any other is refused only if it's too
+  // short, and then it's told the fewest meters of leg that would do.
+  claim is_fair(@verdict, @plan, @rails, @mine_height)
   // The bill is for these very rails.
   claim is_price_of(@bill, @rails)
   // The train never hangs out of any of the line's dead ends.
@@ -50,6 +53,22 @@ pub type Survey {
   }
   // It's the longest train that fits them all and that the engine can pull up these very rails.
   claim is_longest_train(@wagons, @plan.mountain, @stubs, @rails)
+
+spec fn is_fair(verdict: Verdict, plan: Plan, rails: Profile, mine_height: Int) -> Bool {
+  is_clear = clearance.find_collision(rails.spans) is none
+  most_rise =
+    rails.spans.sum(span => if span.section is :leg(_) { plan.gradient * span.length } else { 0 })
+  lack = (mine_height - rails.heights[0]).abs() - most_rise
+  match verdict {
+    :collides(_) => not is_clear
+    :unfinished => is_clear and not plan.is_joined
+    :too_short(meters) => is_clear
+      and plan.is_joined
+      and meters > 0
+      and (meters - 1) * plan.gradient < lack <= meters * plan.gradient
+    :accepted => is_clear and plan.is_joined and lack <= 0
+  }
+}
 
 spec fn is_longest_train(wagons: Int, mountain: Mountain, stubs: [Stub], rails: Profile) -> Bool {
   lengths = stubs.map(stub => stub.length)
