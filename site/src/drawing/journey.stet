@@ -18,7 +18,7 @@ data Move { marks: List<Mark>, from: F64, to: F64 }
 pub type Journey { moves: List<Move>, engine: Engine, wagons: Int }
 
 pub fn Journey.new(line: Survey) -> Journey {
-  require line.verdict is :accepted
+  proved require line.verdict is :accepted
 
   pieces = stretches_of(line.rails)
   engine = line.plan.mountain.engine

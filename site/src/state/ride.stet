@@ -15,8 +15,9 @@ pub live snapshot = @trip?.snapshot(@seconds)
 
 pub fn start() {
   desk.keep_draft()
-  if desk.line.verdict is not :accepted { return }
-  @trip = Journey(desk.line)
+  line = desk.line
+  if line.verdict is not :accepted { return }
+  @trip = Journey(line)
   @seconds = 0.0
   @is_paused = false
 }

@@ -1,6 +1,8 @@
 import test_tabs { css, open_tab }
 import ../acting { click_map, draw_two_zigzags }
 import ../reading { figures }
+import ../rules/examples { example_for }
+import ../rules/survey { Survey }
 
 with test_tabs
 
@@ -39,4 +41,19 @@ test "the items that are shown add up to the total that's shown, either way" {
   expect tab.texts(css(".bill td:nth-child(1)"))
     == ["Leg 1", "Dead end 1", "Leg 2", "Dead end 2", "Leg 3"]
   expect figures(tab, ".bill td:nth-child(2)").sum() == costs.sum()
+}
+
+test "each row shows its own cost, on a line that has every kind of work" {
+  tab = open_tab("/")
+  tab.click("El Nevado")
+  tab.click("Show an example")
+  bill = Survey(example_for(:nevado)).bill
+  items = Work.all.map(work => bill.items.get(work) else panic("the line has none of that work"))
+  expect figures(tab, ".bill td:nth-child(2)") == items.map(item => item.quantity)
+  expect figures(tab, ".bill td:nth-child(4)") == items.map(item => item.cost)
+
+  tab.click("By section")
+  expect tab.texts(css(".bill td:nth-child(1)")) == bill.sections.keys().map(key => key.title())
+  expect figures(tab, ".bill td:nth-child(2)") == bill.sections.values()
+  expect figures(tab, ".total") == [bill.total]
 }
