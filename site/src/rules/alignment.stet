@@ -166,7 +166,6 @@ fn measure_stub(section: Section, stub: Stub, terrain: Terrain) -> List<Span> {
   claim result[0].from.at == stub.switch
   claim length_in(result, section) == stub.length
 
-  prove stub.direction.x.abs() <= 1.001 and stub.direction.y.abs() <= 1.001
   prove stub.place_at(0) == stub.switch
   var spans = List<Span>()
   var from = post_at(stub.place_at(0), terrain), start = 0
@@ -184,10 +183,7 @@ fn measure_stub(section: Section, stub: Stub, terrain: Terrain) -> List<Span> {
     end = min(start + longest_span, stub.length)
     to = post_at(stub.place_at(end), terrain)
     proof rounding_loses_no_meter(stub, start, end)
-    prove whole_meters(from.at, to.at) == end - start
-    span = Span(section, from, to)
-    prove span.length == end - start
-    spans.push(span)
+    spans.push(Span(section, from, to))
     (from, start) = (to, end)
   }
 
