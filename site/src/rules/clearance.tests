@@ -132,6 +132,17 @@ test "so are two spans by themselves, however they lie" (seed: Int) {
   }
 }
 
+test "so are three, where one that's clear mustn't hide the other two" (seed: Int) {
+  var rng = random.new(seed)
+  for _ in 0..1000 {
+    expect_the_plain_answer([
+      stray_span(:leg(1), edit rng),
+      stray_span(:leg(3), edit rng),
+      stray_span(:leg(5), edit rng),
+    ])
+  }
+}
+
 fn stray_span(section: Section, edit rng: random.Rng) -> Span {
   from = point(rng.float(), rng.float()) * 35.0
   angle = (rng.float() * 360.0).to_radians()

@@ -106,6 +106,12 @@ fn judge(plan: Plan, spans: [Span], shortfall: Int) -> Verdict {
 pub type Term = reach_the_mine | carry_enough | keep_to_budget
 
 pub fn Survey.meets(self, term: Term) -> Bool {
+  // A refused line earns nothing, and an accepted one may spend the budget's last dollar.
+  claim if result { @verdict is :accepted }
+  claim if @verdict is :accepted and term == :keep_to_budget {
+    result == (@plan.mountain.budget - @bill.total >= 0)
+  }
+
   if @verdict is not :accepted { return false }
   match term {
     :reach_the_mine => true
