@@ -26,15 +26,26 @@ Lines are saved in the browser, Share copies a link to one, and Help lists the k
 
 | Rule | What's proved | What's only tested |
 |-|-|-|
-| No accepted track exceeds the posted gradient. | Track is measured in spans of up to 10 m. No span rises or falls by more than is posted, and those in a dead end are level. An accepted line's rails end at exactly the height that was surveyed for the mine, and rails that aim at a height get there whenever there's enough track. | Turning pegs into spans and dead ends of the right lengths, and finding the height of the ground. |
-| The train takes the most wagons that fit every dead end and that the engine can pull. | The engine and its wagons fit each dead end's length, the engine can pull them up the line's steepest climb, and one more wagon would break one of those. | That each dead end has as much level track as its length says, and that the moving train stops wholly inside it. |
-| The itemized costs add up to the bill. | The items add up to the total, both by kind of work and by section. Each kind's cost is its quantity times its rate, and is never negative. The total is the sum of every span's cost. | The depths and volumes behind those costs, and that each is filed under the right kind and section. |
+| No accepted track exceeds the posted gradient. | Track is made of straight spans, and each one's length is its distance on the map, rounded down to a meter. No span rises or falls by more than is posted for that distance, give or take two micrometers of it, and those in a dead end are level. The spans join up, starting on the ground at the station. An accepted line ends on the ground at the mine. | That the spans follow the pegs in between, and the shape of the ground itself. |
+| The train takes the most wagons that fit every dead end and that the engine can pull. | Each dead end has exactly as much level track as its length says, and is the only way from one leg to the next. The engine and its wagons fit that track, the engine can pull them up the line's steepest climb, and one more wagon would break one of those. | That each sharp turn gets a straight dead end of the length that was asked for, that a leg never doubles back, and that the moving train stops wholly inside a dead end. The figures for engines and wagons, which the claims share with the code. |
+| The itemized costs add up to the bill. | The items add up to the total, both by kind of work and by section. Each kind's quantity and each section's cost is just what the line's own spans call for, by their depths and lengths. Each kind's cost is its quantity times its rate, and is never negative. | The rates, which the claims share with the code. |
+| A line is refused only if it's too short or runs into itself. | A line is accepted exactly when it's joined to the mine, its legs are long enough for the climb, and no collision was found. One that's too short is told the fewest meters that would do. A refused line earns no star, and no train sets out on it. | Finding collisions, which is compared with a plain check of every pair of spans on generated lines. That the train is taken off when its line is changed. |
 
-Everything else is only tested. That includes what the page draws and prints, that a line which runs
-into itself is refused, that the rails keep close to the ground, and that every contract can be met.
+The proofs are about surveys that finish. They don't rule out a panic, and these are checked at run
+time instead, whenever such a value is made:
+
+- A span is 1 to 10 m long.
+- A dead end's switch is on the map, and its direction is a step of one meter.
+- A plan keeps the limits below on its pegs, gradient and dead ends, even if it comes from a link or
+  from storage.
+
+Everything else is only tested. That includes what the page draws and prints, that the rails keep
+close to the ground, and that every contract can be met.
 
 The brief left these open:
 
+- A curve is measured in straight steps of 10 m, as with dividers, and that's the track that's drawn
+  and billed.
 - The engine counts toward the train's length. Its pull is judged on the steepest climb that the
   line really has, rounded up to 0.1%, as if the whole train were on it.
 - The rails' heights minimize their distance from the ground, with anything past 3 m counted twice.
@@ -44,7 +55,9 @@ The brief left these open:
 - A dead end is 30 to 200 m long, and stops at the map's edge. A line has up to 80 pegs, each at
   least 40 m from the next.
 - A line is refused if it's too short for its climb, crosses itself, or comes within 6 m of itself
-  away from a switch. It stays on the map to be mended, but no train runs on it.
+  away from a switch. Two legs that share a switch have 200 m of track between them in which to
+  draw apart, though not to cross. A refused line stays on the map to be mended, but no train runs
+  on it.
 
 ## The code
 
