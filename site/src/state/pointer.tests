@@ -1,6 +1,6 @@
 import test_tabs { css, open_tab }
 import ../acting { click_map, drag_map, draw_two_zigzags, hold_and_move }
-import ../reading { figures, has_peg, headline }
+import ../reading { figures, has_peg, headline, position }
 
 with test_tabs
 
@@ -73,4 +73,26 @@ test "a buffer stop at the edge of the map can still be taken hold of" {
   click_map(tab, 130.0, 430.0)
   drag_map(tab, [(990.0, 460.0), (975.0, 460.0)])
   expect tab.value("Dead end 1") == "35"
+}
+
+// The leg swings 6 m west of the straight line between its pegs here, to meet its dead end in line.
+test "the track is taken hold of where it's drawn" {
+  tab = open_tab("/?line=santa_rosa.40.open.600-490-60.600-200-60")
+  tab.click("Zoom in")
+  drag_map(tab, [(594.0, 400.0), (570.0, 390.0)])
+  expect has_peg(tab, 570, 390) and tab.count(css(".buffer")) == 1
+}
+
+test "a click on the edge of a buffer stop lays no track, however far the map is zoomed in" {
+  tab = open_tab("/?line=santa_rosa.40.open.450-300-60.130-300-60")
+  tab.click("Zoom in")
+  tab.click("Zoom in")
+  click_map(tab, position(tab, ".buffer").x + 6.0, position(tab, ".buffer").y + 6.0)
+  expect tab.count(css(".peg")) == 2
+}
+
+test "a click on the mine's winding wheel finishes the line" {
+  tab = open_tab("/?line=santa_rosa.40.open.850-400-60.170-270-60")
+  click_map(tab, 811.0, 124.0)
+  expect headline(tab) == "Accepted: 2,196 m of track, with 2 zigzags."
 }
