@@ -35,7 +35,7 @@ pub fn Stub.length_near(self, wanted: Int) -> StubLength {
   shortest_stub
 }
 
-pub fn stubs_of(plan: Plan) -> List<Stub> {
+fn stubs_of(plan: Plan) -> List<Stub> {
   // Each one is at a corner that has more track after it.
   claim every stub in result {
     0 <= stub.peg < plan.corners().size - 2 and identical(stub.switch, plan.corners()[stub.peg + 1])

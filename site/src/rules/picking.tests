@@ -1,14 +1,9 @@
 import random
 import ./mountains { Mountain }
 import ./samples { winding }
-import ./survey { Survey }
-import ./track { Span }
 
-// The meters that a pointer may miss by, from a large screen that's zoomed in to a phone that
-// isn't.
+// The meters that a pointer may miss by, from a large screen that's zoomed in to a small phone.
 const radii = [1.0, 3.5, 14.0, 50.0]
-
-fn pick(line: Survey, at: Point, radius: F64) -> Target { target_at(line.plan, at, radius) }
 
 fn gap_to(at: Point, span: Span) -> F64 { distance_to_line(at, span.from.at, span.to.at) }
 
@@ -26,13 +21,13 @@ test "nothing that's drawn of a line is taken for the ground, at any zoom" (seed
   for radius in radii {
     for span in line.rails.spans {
       for at in around(span.from.at.mix(span.to.at, 0.5), 2.0) {
-        expect pick(line, at, radius) is not :ground
+        expect target_at(line, at, radius) is not :ground
       }
     }
 
     rims = line.plan.pegs.flat_map(peg => around(peg.place(), 9.25))
       + line.stubs.flat_map(stub => around(handle_of(stub), 10.9))
-    for at in rims { expect pick(line, at, radius) is :peg(_) | :buffer(_) }
+    for at in rims { expect target_at(line, at, radius) is :peg(_) | :buffer(_) }
   }
 }
 
@@ -41,7 +36,7 @@ test "a new peg goes in the leg that was pointed at, between the pegs on either 
   corners = line.plan.corners()
   for span in line.rails.spans {
     at = span.from.at.mix(span.to.at, 0.5)
-    :track(peg) = pick(line, at, 14.0) else continue
+    :track(peg) = target_at(line, at, 14.0) else continue
     leg = 1 + line.stubs.count(stub => stub.peg < peg)
     expect line.rails.spans.any(other => other.section == :leg(leg) and gap_to(at, other) < 1e-6)
     expect distance_to_line(at, corners[peg], corners[peg + 1]) < 20.0
@@ -57,7 +52,7 @@ test "ground that's clear of the line is free for the next peg" (seed: Int) {
       and line.plan.pegs.all(peg => distance(at, peg.place()) > 14.0)
       and line.stubs.all(stub => distance(at, handle_of(stub)) > 14.0)
       and distance(at, line.plan.mountain.mine()) > 50.0
-    if is_clear { expect pick(line, at, 14.0) == :ground }
+    if is_clear { expect target_at(line, at, 14.0) == :ground }
   }
 }
 
@@ -66,6 +61,6 @@ test "all of the mine's buildings are the mine" {
 
   // The outermost points of a Headframe, from the mine's dot.
   for (x, y) in [(-18, -7), (-15, -36), (-9, -42), (-3, -36), (16, -26), (27, -18), (25, -7)] {
-    expect pick(line, line.plan.mountain.mine() + point(F64(x), F64(y)), 1.0) == :mine
+    expect target_at(line, line.plan.mountain.mine() + point(F64(x), F64(y)), 1.0) == :mine
   }
 }

@@ -50,7 +50,7 @@ pub fn press_on_map(event: KeyEvent) {
     "ArrowRight" => shift_by(point(stride, 0.0))
     "ArrowUp" => shift_by(point(0.0, -stride))
     "ArrowDown" => shift_by(point(0.0, stride))
-    "Enter" => if @crosshair is some(at) { pointer.tap(target_at(desk.current, at, step), at) }
+    "Enter" => if @crosshair is some(at) { pointer.tap(target_at(desk.line, at, step), at) }
     "Backspace" => remove_selected()
     else => return
   }

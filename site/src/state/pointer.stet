@@ -19,7 +19,7 @@ var press: Press? = none
 var resting: (Point, F64)? = none
 
 pub live aim = if @resting is some((at, radius)) {
-  some((target_at(desk.current, at, radius), at))
+  some((target_at(desk.line, at, radius), at))
 } else {
   none
 }
@@ -36,7 +36,7 @@ pub fn down(event: PointerEvent) {
   if event.button != 0 { return }
   @pointers.press(event)
   if @pointers.count() > 1 { return let_go() }
-  target = target_at(desk.current, place_of(event), radius_of(event))
+  target = target_at(desk.line, place_of(event), radius_of(event))
   @press = Press { target, from: place_of(event), edition: desk.edition }
 }
 

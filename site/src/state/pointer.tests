@@ -30,6 +30,13 @@ test "dragging a buffer stop lengthens its dead end" {
   expect tab.value("Dead end 2") == "100" and tab.value("Dead end 1") == "60"
 }
 
+test "so does dragging the dead end's own track" {
+  tab = open_tab("/")
+  draw_two_zigzags(tab)
+  drag_map(tab, [(140.0, 270.0), (100.0, 280.0)])
+  expect tab.value("Dead end 2") == "100" and tab.count(css(".peg")) == 2
+}
+
 test "dragging the track bends it at a new peg, which can be removed again" {
   tab = open_tab("/")
   draw_two_zigzags(tab)
