@@ -47,6 +47,16 @@ test "another tab's change ends a drag here, and can't be undone from here" {
   expect tab.count(css(".peg")) == 0 and other.count(css(".peg")) == 0 and tab.is_disabled("Undo")
 }
 
+test "a line that's been cleared can be brought back, though a link was opened on another mountain" {
+  tab = open_tab("/")
+  tab.click("Show an example")
+  tab.click("Clear")
+  other = open_tab("/?line=nevado.40.open.700-400-60")
+  expect tab.is_enabled("Undo")
+  tab.click("Undo")
+  expect has_peg(tab, 850, 400) and has_peg(other, 700, 400)
+}
+
 test "saved text that posts too steep a gradient is ignored" {
   tab = open_blank_tab()
   tab.store(:local, "zigzag.plans", `{"plans":[{"mountain":"santa_rosa","gradient":200}]}`)
