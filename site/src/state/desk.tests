@@ -1,6 +1,7 @@
 import test_tabs { css, open_blank_tab, open_tab }
 import ../acting { click_map, drag_map, draw_two_zigzags, hold_and_move }
 import ../reading { has_peg }
+import ../rules/track { Gradient }
 
 with test_tabs
 
@@ -55,6 +56,51 @@ test "a line that's been cleared can be brought back, though a link was opened o
   expect tab.is_enabled("Undo")
   tab.click("Undo")
   expect has_peg(tab, 850, 400) and has_peg(other, 700, 400)
+}
+
+type Deed = post(Gradient) | undo | redo
+data Turn { is_second_tab: Bool, is_second_mountain: Bool, deed: Deed }
+type Turns = List<Turn> where it.size <= 16
+
+// The gradients that one tab can go back and forward to, on one mountain.
+data Memory { past: List<Int> = [], future: List<Int> = [] }
+
+test "Undo and Redo last until another tab changes that same mountain" (turns: Turns) {
+  set_time_limit(120s)
+  tabs = [open_tab("/"), open_tab("/")]
+  var posted = [40, 40]
+  var memories = Map<(Int, Int), Memory>()
+  for turn in turns {
+    (who, which) = (Int(turn.is_second_tab), Int(turn.is_second_mountain))
+    tab = tabs[who]
+    tab.click(Mountain.all[which].title)
+    before = copy posted[which]
+    edit memory = memories.get_or_insert((who, which), Memory {})
+    expect tab.value("Posted gradient") == "{before}"
+    expect tab.is_enabled("Undo") == (memory.past != [])
+    expect tab.is_enabled("Redo") == (memory.future != [])
+
+    match turn.deed {
+      :post(gradient) => if gradient != before {
+        tab.type("Posted gradient", "{gradient}")
+        posted[which] = gradient
+        memory = Memory { past: memory.past + [before] }
+      }
+      :undo => if memory.past.pop() is some(earlier) {
+        tab.click("Undo")
+        posted[which] = earlier
+        memory.future.push(before)
+      }
+      :redo => if memory.future.pop() is some(later) {
+        tab.click("Redo")
+        posted[which] = later
+        memory.past.push(before)
+      }
+    }
+
+    expect tab.value("Posted gradient") == "{posted[which]}"
+    if posted[which] != before { memories[(1 - who, which)] = Memory {} }
+  }
 }
 
 test "saved text that posts too steep a gradient is ignored" {
