@@ -11,10 +11,13 @@ import ../words
 // The plan that was changed most recently is last.
 data Drawer is Json { plans: List<Plan> = [] }
 
-live drawer = storage.slot("zigzag.plans", Drawer {}, on.outside_change: start_afresh())
+live drawer = storage.slot("zigzag.plans", Drawer {}, on.outside_change: take_in_outside_change())
 
 pub var mountain = @drawer.value.plans.last()?.mountain else Mountain.santa_rosa
 var histories = Map<Mountain, History<Plan>>()
+
+// Each mountain's plan as this tab last saved it, which is where its history leaves off.
+var saved_here = Map<Mountain, Plan>()
 
 // What's shown during a drag. It replaces the kept plan only when the drag ends.
 var draft: Plan? = none
@@ -88,14 +91,18 @@ pub fn keep(changed: Plan) {
 fn save(changed: Plan) {
   settle()
   if changed == @kept { return }
+  @saved_here[changed.mountain] = changed
   @drawer.change(it => {
     it.plans.retain(saved => saved.mountain != changed.mountain)
     it.plans.push(changed)
   })
 }
 
-// Another tab has saved, and Undo mustn't erase its work.
-fn start_afresh() {
-  @histories.clear()
+// Another tab has saved. Undo mustn't erase its work, but still serves on the other mountains.
+fn take_in_outside_change() {
+  for place, plan in @saved_here {
+    if not @drawer.value.plans.has(plan) { _ = @histories.swap_remove(place) }
+  }
+
   settle()
 }

@@ -1,7 +1,7 @@
+import random
 import test_tabs { css, open_blank_tab, open_tab }
 import ../acting { click_map, drag_map, draw_two_zigzags, hold_and_move }
 import ../reading { has_peg }
-import ../rules/track { Gradient }
 
 with test_tabs
 
@@ -58,20 +58,20 @@ test "a line that's been cleared can be brought back, though a link was opened o
   expect has_peg(tab, 850, 400) and has_peg(other, 700, 400)
 }
 
-type Deed = post(Gradient) | undo | redo
-data Turn { is_second_tab: Bool, is_second_mountain: Bool, deed: Deed }
-type Turns = List<Turn> where it.size <= 16
+type Deed = post | undo | redo
 
 // The gradients that one tab can go back and forward to, on one mountain.
 data Memory { past: List<Int> = [], future: List<Int> = [] }
 
-test "Undo and Redo last until another tab changes that same mountain" (turns: Turns) {
+// Drawing a mountain is slow, so this takes a few long sessions and not many short ones.
+test "Undo and Redo last until another tab changes that same mountain" {
   set_time_limit(120s)
+  var rng = random.new(each(0..3))
   tabs = [open_tab("/"), open_tab("/")]
   var posted = [40, 40]
   var memories = Map<(Int, Int), Memory>()
-  for turn in turns {
-    (who, which) = (Int(turn.is_second_tab), Int(turn.is_second_mountain))
+  for _ in 0..50 {
+    (who, which) = (rng.below(2), rng.below(2))
     tab = tabs[who]
     tab.click(Mountain.all[which].title)
     before = copy posted[which]
@@ -80,8 +80,9 @@ test "Undo and Redo last until another tab changes that same mountain" (turns: T
     expect tab.is_enabled("Undo") == (memory.past != [])
     expect tab.is_enabled("Redo") == (memory.future != [])
 
-    match turn.deed {
-      :post(gradient) => if gradient != before {
+    gradient = rng.between(20, 60)
+    match Deed.all[rng.below(3)] {
+      :post => if gradient != before {
         tab.type("Posted gradient", "{gradient}")
         posted[which] = gradient
         memory = Memory { past: memory.past + [before] }
