@@ -1,7 +1,7 @@
 import random
-import test_tabs { css, open_blank_tab, open_tab }
+import test_tabs { BrowserTab, css, open_blank_tab, open_tab }
 import ../acting { click_map, drag_map, draw_two_zigzags, hold_and_move }
-import ../reading { has_peg }
+import ../reading { figures, has_peg }
 
 with test_tabs
 
@@ -56,6 +56,40 @@ test "a line that's been cleared can be brought back, though a link was opened o
   expect tab.is_enabled("Undo")
   tab.click("Undo")
   expect has_peg(tab, 850, 400) and has_peg(other, 700, 400)
+}
+
+type Grip = peg | buffer | track | ground | gradient_slider | stub_slider
+type Ending = lift | interruption | escape
+
+fn touch_and_move(tab: BrowserTab, grip: Grip) {
+  (selector, from, to) = match grip {
+    :peg => ("#map", (850.0, 400.0), (800.0, 430.0))
+    :buffer => ("#map", (915.0, 400.0), (960.0, 400.0))
+    :track => ("#map", (510.0, 335.0), (500.0, 370.0))
+    :ground => ("#map", (300.0, 200.0), (600.0, 150.0))
+    :gradient_slider => ("[aria-label='Posted gradient']", (50.0, 8.0), (90.0, 8.0))
+    :stub_slider => ("[aria-label='Dead end 1']", (20.0, 8.0), (50.0, 8.0))
+  }
+
+  tab.finger_down(css(selector), from.0, from.1)
+  tab.finger_move(css(selector), to.0, to.1)
+}
+
+test "however a gesture ends, the line that's shown is the one that's saved" {
+  tab = open_tab("/?line=santa_rosa.40.open.850-400-60.170-270-60")
+  before = figures(tab, ".total")
+  touch_and_move(tab, each(Grip.all))
+  during = figures(tab, ".total")
+  expect during != before
+
+  ending = each(Ending.all)
+  if ending == :escape { tab.press("escape") }
+  if ending == :interruption { tab.cancel_touch() } else { tab.finger_up() }
+
+  expected = if ending == :lift { during } else { before }
+  expect figures(tab, ".total") == expected
+  tab.reload()
+  expect figures(tab, ".total") == expected
 }
 
 type Deed = post | undo | redo
