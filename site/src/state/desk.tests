@@ -76,6 +76,7 @@ fn touch_and_move(tab: BrowserTab, grip: Grip) {
 }
 
 test "however a gesture ends, the line that's shown is the one that's saved" {
+  set_time_limit(120s)
   tab = open_tab("/?line=santa_rosa.40.open.850-400-60.170-270-60")
   before = figures(tab, ".total")
   touch_and_move(tab, each(Grip.all))

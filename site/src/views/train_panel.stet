@@ -91,6 +91,7 @@ view Limit(
       value={setting}
       on.input={on.slide(value)}
       on.change={desk.keep_draft()}
+      on.pointercancel={desk.settle()}
     />
     <span class="reading">{reading}</span>
     <span class="badge" class.warning={is_binding}>{allows}</span>
