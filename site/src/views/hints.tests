@@ -16,6 +16,17 @@ test "the price that's quoted at the pointer is what a click there adds to the b
   expect figures(tab, ".total") == [before + quoted] and tab.count(css(".quote")) == 0
 }
 
+test "the crosshair is quoted a price too" {
+  tab = open_tab("/")
+  tab.focus(css("#map"))
+  for key in ["shift+right", "shift+right"] { tab.press(key) }
+  expect tab.count(css(".quote")) == 1
+  quoted = figures(tab, ".quote")
+
+  tab.press("enter")
+  expect figures(tab, ".total") == quoted and tab.count(css(".quote")) == 0
+}
+
 test "the guides begin at the railhead, and go when the line is finished" {
   tab = open_tab("/")
   click_map(tab, 500.0, 450.0)
