@@ -1,4 +1,4 @@
-import test_tabs { css, open_tab }
+import test_tabs { BrowserTab, css, open_tab }
 import ../acting { click_map }
 import ../reading { figures, places_in }
 
@@ -25,6 +25,41 @@ test "the crosshair is quoted a price too" {
 
   tab.press("enter")
   expect figures(tab, ".total") == quoted and tab.count(css(".quote")) == 0
+}
+
+// Each shape of the proposal and whether it's a warning, and then its price.
+fn proposal(tab: BrowserTab) -> List<Text> {
+  shapes = [".proposed:not(.proposed + *)", ".proposed + .proposed", ".proposed.refused"].filter(
+    shape => tab.count(css(shape)) == 1
+  )
+  shapes.map(shape => "{shape} {tab.attribute(css(shape), "d") else ""}") + tab.texts(css(".quote"))
+}
+
+test "the crosshair is told whatever the pointer would be, and whichever moved last is answered" {
+  set_time_limit(120s)
+  tab = open_tab("/?line=santa_rosa.40.open.600-490-60.400-400-60")
+  tab.focus(css("#map"))
+
+  // This walks from the railhead over clear ground, round to a zigzag, and across the line.
+  var at = geometry.point(400.0, 400.0)
+  var seen = List<Text>()
+  for (key, dx, dy) in [
+    ("up", 0.0, -50.0), ("left", -50.0, 0.0), ("down", 0.0, 50.0), ("right", 50.0, 0.0),
+  ] {
+    for _ in 0..if key == "down" { 4 } else { 2 } {
+      tab.point_at(css("#map"), 900.0, 300.0)
+      tab.press("shift+{key}")
+      at += geometry.point(dx, dy)
+      by_keys = proposal(tab)
+      tab.point_at(css("#map"), 900.0, 310.0)
+      expect proposal(tab) != by_keys
+      tab.point_at(css("#map"), at.x, at.y)
+      expect proposal(tab) == by_keys
+      seen.extend(by_keys)
+    }
+  }
+
+  expect seen.any(part => part.contains("Zigzag")) and seen.any(part => part.contains("refused"))
 }
 
 test "the guides begin at the railhead, and go when the line is finished" {
