@@ -40,6 +40,8 @@ const step = 10.0
 
 pub var crosshair: Point? = none
 
+pub live aim = @crosshair.map(at => (target_at(desk.line, at, step), at))
+
 pub fn hide_crosshair() { @crosshair = none }
 
 pub fn press_on_map(event: KeyEvent) {
@@ -50,11 +52,13 @@ pub fn press_on_map(event: KeyEvent) {
     "ArrowRight" => shift_by(point(stride, 0.0))
     "ArrowUp" => shift_by(point(0.0, -stride))
     "ArrowDown" => shift_by(point(0.0, stride))
-    "Enter" => if @crosshair is some(at) { pointer.tap(target_at(desk.line, at, step), at) }
+    "Enter" => if @aim is some((target, at)) { pointer.tap(target, at) }
     "Backspace" => remove_selected()
     else => return
   }
 
+  // A pointer that's been left on the map gives way to the crosshair, until it moves again.
+  pointer.leave()
   event.prevent_default()
 }
 

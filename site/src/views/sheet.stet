@@ -48,7 +48,7 @@ pub view MapSheet() {
       <Landmarks mountain={desk.mountain}/>
       if keyboard.crosshair is some(at) { <Crosshair at={at}/> }
       if ride.snapshot is some(now) { <MapTrain now={now} engine={desk.mountain.engine}/> }
-      if pointer.aim is some((:ground, at)) and not desk.current.is_joined {
+      if (pointer.aim else keyboard.aim) is some((:ground, at)) and not desk.current.is_joined {
         <NextStretch line={desk.line} to={at}/>
       }
     </svg>
