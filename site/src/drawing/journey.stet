@@ -20,6 +20,9 @@ pub type Journey { moves: List<Move>, engine: Engine, wagons: Int }
 pub fn Journey.new(line: Survey) -> Journey {
   proved require line.verdict is :accepted
 
+  // The train that sets out is the one that the survey allows, and all of it is in every snapshot.
+  claim result.wagons == line.wagons and result.engine == line.plan.mountain.engine
+
   pieces = stretches_of(line.rails)
   engine = line.plan.mountain.engine
   half_train = F64(train_length(engine, line.wagons)) / 2.0
@@ -78,6 +81,8 @@ pub data Vehicle { at: Point, facing: Point, across: F64, altitude: F64, slope: 
 pub data Snapshot { leg: Int, middle: Vehicle, engine: Vehicle, wagons: List<Vehicle> }
 
 pub fn Journey.snapshot(self, seconds: F64) -> Snapshot {
+  claim result.wagons.size == @wagons
+
   var index = 0, left = seconds
   while index < @moves.size - 1 and left >= @moves[index].seconds() {
     left -= @moves[index].seconds()

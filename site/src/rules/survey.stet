@@ -78,6 +78,9 @@ spec fn is_longest_train(wagons: Int, mountain: Mountain, stubs: [Stub], rails: 
 }
 
 pub fn Survey.new(plan: Plan) -> Survey {
+  // So all that a Survey claims is about the line that was drawn, at the gradient that was posted.
+  claim identical(result.plan, plan)
+
   mountain = plan.mountain
   laid = Alignment(plan)
   (stubs, spans) = (laid.stubs, laid.spans)
@@ -106,8 +109,14 @@ fn judge(plan: Plan, spans: [Span], shortfall: Int) -> Verdict {
 pub type Term = reach_the_mine | carry_enough | keep_to_budget
 
 pub fn Survey.meets(self, term: Term) -> Bool {
-  // A refused line earns nothing, and an accepted one may spend the budget's last dollar.
+  // A refused line earns nothing. An accepted one has reached the mine, needs no wagon to spare,
+  // and may spend the budget's last dollar.
   claim if result { @verdict is :accepted }
+  claim if @verdict is :accepted and term == :reach_the_mine { result }
+  claim if @verdict is :accepted and term == :carry_enough {
+    result == (@plan.mountain.wagons_wanted - @wagons <= 0)
+  }
+
   claim if @verdict is :accepted and term == :keep_to_budget {
     result == (@plan.mountain.budget - @bill.total >= 0)
   }
