@@ -27,6 +27,8 @@ fn Stub.place_at(self, meters: Int) -> Point { @switch + @direction * F64(meters
 
 // The allowed length that's nearest to the one that's wanted. A dead end stops at the map's edge.
 pub fn Stub.length_near(self, wanted: Int) -> StubLength {
+  claim result <= max(wanted, shortest_stub)
+
   for length in reverse shortest_stub..=wanted.clamp(shortest_stub, longest_stub) {
     end = @place_at(length)
     if 0.0 <= end.x <= F64(map_width) and 0.0 <= end.y <= F64(map_height) { return length }
@@ -35,7 +37,26 @@ pub fn Stub.length_near(self, wanted: Int) -> StubLength {
   shortest_stub
 }
 
+fn is_sharp_turn(corners: [Point], i: Int) -> Bool {
+  arriving = heading(corners[i - 1], corners[i])
+  leaving = heading(corners[i], corners[i + 1])
+  arriving.dot(leaving) < sharpest_turn.to_radians().cos()
+}
+
+// The line reverses at every sharp turn and at no other, and no dead end is longer than was asked.
+pub spec fn are_asked_for(stubs: [Stub], plan: Plan) -> Bool {
+  corners = plan.corners()
+  (every peg in 0..corners.size - 2 {
+    is_sharp_turn(corners, peg + 1) == any stub in stubs { stub.peg == peg }
+  })
+    and every stub in stubs {
+      0 <= stub.peg < plan.pegs.size and stub.length <= plan.pegs[stub.peg].stub
+    }
+}
+
 fn stubs_of(plan: Plan) -> List<Stub> {
+  claim are_asked_for(result, plan)
+
   // Each one is at a corner that has more track after it.
   claim every stub in result {
     0 <= stub.peg < plan.corners().size - 2 and identical(stub.switch, plan.corners()[stub.peg + 1])
@@ -44,11 +65,21 @@ fn stubs_of(plan: Plan) -> List<Stub> {
   corners = plan.corners()
   var stubs = List<Stub>()
   for i in 1..corners.size - 1 {
-    arriving = heading(corners[i - 1], corners[i])
-    leaving = heading(corners[i], corners[i + 1])
-    if arriving.dot(leaving) >= sharpest_turn.to_radians().cos() { continue }
+    invariant every peg in 0..i - 1 {
+      is_sharp_turn(corners, peg + 1) == any stub in stubs { stub.peg == peg }
+    }
+
+    invariant every stub in stubs {
+      0 <= stub.peg < i - 1
+        and stub.peg < plan.pegs.size
+        and stub.length <= plan.pegs[stub.peg].stub
+    }
+
+    if not is_sharp_turn(corners, i) { continue }
 
     // The dead end points away from both legs equally, like the stem of a Y.
+    arriving = heading(corners[i - 1], corners[i])
+    leaving = heading(corners[i], corners[i + 1])
     direction = (arriving - leaving).normalize_or_zero()
     stub = Stub { peg: i - 1, switch: corners[i], direction, length: plan.pegs[i - 1].stub }
     stubs.push(Stub { ..stub, length: stub.length_near(stub.length) })
@@ -108,6 +139,7 @@ spec fn are_grounded(spans: [Span], terrain: Terrain) -> Bool {
 
 pub fn Alignment.new(plan: Plan) -> Alignment {
   claim follows(plan, result.spans)
+  claim are_asked_for(result.stubs, plan)
 
   if plan.is_blank() { return Alignment { stubs: [], spans: [] } }
 

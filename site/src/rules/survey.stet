@@ -1,5 +1,5 @@
 // Everything that follows from a plan: its rails, its bill, its train, and whether it's accepted.
-import ./alignment { Alignment, Stub, are_laid, follows, is_unbroken }
+import ./alignment { Alignment, Stub, are_asked_for, are_laid, follows, is_unbroken }
 import ./balance
 import ./bill { Bill, is_price_of }
 import ./clearance
@@ -39,6 +39,8 @@ pub type Survey {
   claim is_fair(@verdict, @plan, @rails, @mine_height)
   // The bill is for these very rails.
   claim is_price_of(@bill, @rails)
+  // It has a dead end at each of the plan's sharp turns.
+  claim are_asked_for(@stubs, @plan)
   // The train never hangs out of any of the line's dead ends.
   claim every stub in @stubs {
     @plan.mountain.engine.length + @wagons * train.wagon_length <= stub.length
