@@ -11,25 +11,45 @@ It's written in Stet, whose pages are experimental. It has only been tried in Ch
     stet test --thorough --scripts    # runs the tests, many of them in Chromium
     stet release                      # writes the site to site/dist
 
+## Open questions for the owner
+
+The brief doesn't settle these. To see an example, put it after the page's address.
+
+1. **May one leg lie on top of the next?** Near their switch they may, at any heights, and each is
+   billed as if the other weren't there. This line is accepted with one track 8.8 m straight above
+   another: `?line=santa_rosa.60.joined.751-399-88.861-403-88.754-399-88.725-346-88.138-143-88`.
+   Legs could be made to part sooner, which would refuse some saved lines. They can't be kept wholly
+   apart, since the page's own examples have tracks 2.5 m apart and up to 2.3 m different in height.
+2. **Should there be a least radius?** The limit of 60° is on the turn at a peg. The track bends
+   again to meet a dead end, and this accepted line has a kink of 79° between two spans:
+   `?line=santa_rosa.60.joined.472-332-60.162-315-60.297-250-60.300-210-60`. It could be refused, or
+   eased by a longer approach, which would change the bills of saved lines.
+3. **How safe must saved lines be?** A browser that's killed can lose its last minute of changes.
+   And if one saved line can't be read, as after a change by hand, all three mountains open blank
+   with no notice, and the old text is only kept under `zigzag.plans.unread`. A record for each
+   mountain would mend both, but an older release wouldn't see what was saved that way.
+
 ## How to use it
 
 - **Click the map** to set pegs, or draw in one stroke, and end at the mine. A turn of more than 60°
   becomes a zigzag. The blue dots show where track could go with little digging.
-- **Drag** a peg to move it, the track to bend it, or a yellow buffer stop to lengthen a dead end.
+- **Drag** a peg to move it, a leg to bend it, or a dead end or its buffer stop to lengthen it.
 - **Post a gradient** from 2% to 6%. A steeper line can be shorter, but the engine pulls less up it.
 - **Run the train.** Each of the three mountains gives a star for reaching the mine, one for
   bringing enough wagons, and one for keeping to the budget.
 
-Lines are saved in the browser, Share copies a link to one, and Help lists the keys.
+Lines are saved in the browser, Share copies a link to one, and Help lists the keys. A mountain's
+Undo lasts until the page is reloaded, or another tab changes that mountain. A drag that's
+interrupted changes nothing.
 
 ## The rules
 
 | Rule | What's proved | What's only tested |
 |-|-|-|
 | No accepted track exceeds the posted gradient. | Track is made of straight spans, and each one's length is its distance on the map, rounded down to a meter. No span rises or falls by more than is posted for that distance, give or take two micrometers of it, and those in a dead end are level. The spans join up, starting on the ground at the station. An accepted line ends on the ground at the mine. | That the spans follow the pegs in between, and the shape of the ground itself. |
-| The train takes the most wagons that fit every dead end and that the engine can pull. | Each dead end has exactly as much level track as its length says, and is the only way from one leg to the next. The engine and its wagons fit that track, the engine can pull them up the line's steepest climb, and one more wagon would break one of those. | That each sharp turn gets a straight dead end of the length that was asked for, that a leg never doubles back, and that the moving train stops wholly inside a dead end. The figures for engines and wagons, which the claims share with the code. |
+| The train takes the most wagons that fit every dead end and that the engine can pull. | There's a dead end at each sharp turn and at no other peg, and it's no longer than was asked for. It has exactly as much level track as its length says, and is the only way from one leg to the next. The engine and its wagons fit that track, the engine can pull them up the line's steepest climb, and one more wagon would break one of those. That's the number of wagons that sets out. | Which turns are sharp. That a dead end is straight, and as long as was asked for if the map has room, that a leg never doubles back, and that the moving train stops wholly inside a dead end. The figures for engines and wagons, which the claims share with the code. |
 | The itemized costs add up to the bill. | The items add up to the total, both by kind of work and by section. Each kind's quantity and each section's cost is just what the line's own spans call for, by their depths and lengths. Each kind's cost is its quantity times its rate, and is never negative. | The rates, which the claims share with the code. |
-| A line is refused only if it's too short or runs into itself. | A line is accepted exactly when it's joined to the mine, its legs are long enough for the climb, and no collision was found. One that's too short is told the fewest meters that would do. A refused line earns no star, and no train sets out on it. | Finding collisions, which is compared with a plain check of every pair of spans on generated lines. That the train is taken off when its line is changed. |
+| A line is refused only if it's too short or runs into itself. | A line is accepted exactly when it's joined to the mine, its legs are long enough for the climb, and no collision was found. One that's too short is told the fewest meters that would do. A refused line earns no star, and no train sets out on it. An accepted one earns each star whose term it meets. | Finding collisions, which is compared with a plain check of every pair of spans on generated lines. That the train is taken off when its line is changed. |
 
 The proofs are about surveys that finish. They don't rule out a panic, and these are checked at run
 time instead, whenever such a value is made:
