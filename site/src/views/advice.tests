@@ -1,0 +1,55 @@
+import test_tabs { BrowserTab, css, open_tab }
+import ../reading { figures, headline }
+import ../rules/geometry { Point, point }
+
+with test_tabs
+
+fn ring(tab: BrowserTab) -> Point {
+  [x, y] = ["cx", "cy"].map(name => tab.attribute(css(".collision"), name)?.to_float() else -1.0)
+    else panic("a place has two numbers")
+  point(x, y)
+}
+
+// The line stays on the map to be mended, but it earns nothing and no train runs on it.
+fn expect_refusal(tab: BrowserTab, reason: Str, pegs: Int) {
+  expect tab.texts(css(".advice .danger")) == ["Refused: {reason}."]
+  expect tab.count(css(".peg")) == pegs and tab.count(css(".earned")) == 0
+  expect not tab.is_visible("Run the train")
+  tab.press_in(css("#map"), "r")
+  expect headline(tab) == "Refused: {reason}."
+}
+
+fn expect_acceptance(tab: BrowserTab) {
+  expect headline(tab).starts_with("Accepted") and tab.is_visible("Run the train")
+  expect tab.count(css(".collision")) == 0 and tab.count(css(".earned")) > 0
+}
+
+const doubled_back = "751-399-88.861-403-88.754-399-88.725-346-88.138-143-88"
+
+test "a line with one track on top of another is refused, and the place is ringed" {
+  tab = open_tab("/?line=santa_rosa.60.joined.{doubled_back}")
+  expect_refusal(tab, "one track lies on top of another", 5)
+  expect tab.texts(css(".advice p span")) == ["Drag the tracks apart at the red ring."]
+  expect 751.0 < ring(tab).x < 861.0 and 395.0 < ring(tab).y < 407.0
+  expect figures(tab, ".total") == [255_499]
+
+  // It's saved like any other line, and judged afresh when it's opened.
+  tab.reload()
+  expect_refusal(tab, "one track lies on top of another", 5)
+}
+
+test "it's still refused with 5.9 m between the rails, unless it's too short anyway" {
+  tab = open_tab("/?line=santa_rosa.34.joined.{doubled_back}")
+  expect_refusal(tab, "one track lies on top of another", 5)
+
+  tab.type("Posted gradient", "30")
+  expect_refusal(tab, "too short for the climb", 5)
+  expect tab.has_text(css(".advice p span"), "At 3.0% it needs 181 m more.")
+  expect tab.count(css(".collision")) == 0
+}
+
+test "tracks that are 3.7 m different in height where they part are accepted" {
+  tab = open_tab("/?line=santa_rosa.60.joined.580-210-60.120-190-60")
+  expect_acceptance(tab)
+  expect tab.is_visible("Vicuña and 3 wagons, 52 m") and figures(tab, ".total") == [658_376]
+}
