@@ -1,6 +1,8 @@
 // Track for the rules' tests to work on.
 import random
-import ./geometry { point }
+import ./alignment { Alignment }
+import ./examples { example_for }
+import ./geometry { heading, point }
 import ./mountains { Mountain }
 import ./plan { Peg, Plan }
 import ./track { Gradient, Post, Section, Span }
@@ -44,4 +46,19 @@ pub fn winding(seed: Int) -> Plan {
   }
 
   plan
+}
+
+// An example whose legs run side by side for a while, at any one of its switches. They leave it
+// within a few degrees of each other, which scattered pegs hardly ever do.
+pub fn pinched(seed: Int) -> Plan {
+  var rng = random.new(seed)
+  example = example_for(Mountain.all[rng.below(3)])
+  stubs = Alignment(example).stubs
+  stub = stubs[rng.below(stubs.size)]
+  (back, onward) = (example.corners()[stub.peg], example.corners()[stub.peg + 2])
+  along = heading(stub.switch, back)
+  aside = along.perpendicular() * along.cross(onward - stub.switch).sign()
+  parting = stub.switch + along * F64(rng.between(45, 110)) + aside * F64(rng.between(1, 7))
+  posted = Plan { ..example, gradient: rng.between(45, 60) }
+  posted.after(:insert(stub.peg + 1, parting)) catch _ { posted }
 }

@@ -7,6 +7,7 @@ import ./geometry { Point }
 import ./mountains { Mountain }
 import ./plan { Plan }
 import ./profile { Profile }
+import ./stacking
 import ./track { Post, Span, length_in, reach }
 import ./train
 
@@ -34,6 +35,8 @@ pub type Survey {
   }
   // A line is never accepted with its rails ending below the mine, or above it.
   claim if @verdict is :accepted { @plan.is_joined and @rails.end_height() == @mine_height }
+  // No accepted line has one leg on top of the next.
+  claim if @verdict is :accepted { stacking.has_no_stack(@rails, @stubs.size) }
   // Nor is one accepted if it was found to run into itself. Any other is refused only if it's too
   // short, and then it's told the fewest meters of leg that would do.
   claim is_fair(@verdict, @plan, @rails, @mine_height)
