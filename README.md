@@ -15,16 +15,11 @@ It's written in Stet, whose pages are experimental. It has only been tried in Ch
 
 The brief doesn't settle these. To see an example, put it after the page's address.
 
-1. **May one leg lie on top of the next?** Near their switch they may, at any heights, and each is
-   billed as if the other weren't there. This line is accepted with one track 8.8 m straight above
-   another: `?line=santa_rosa.60.joined.751-399-88.861-403-88.754-399-88.725-346-88.138-143-88`.
-   Legs could be made to part sooner, which would refuse some saved lines. They can't be kept wholly
-   apart, since the page's own examples have tracks 2.5 m apart and up to 2.3 m different in height.
-2. **Should there be a least radius?** The limit of 60° is on the turn at a peg. The track bends
+1. **Should there be a least radius?** The limit of 60° is on the turn at a peg. The track bends
    again to meet a dead end, and this accepted line has a kink of 79° between two spans:
    `?line=santa_rosa.60.joined.472-332-60.162-315-60.297-250-60.300-210-60`. It could be refused, or
    eased by a longer approach, which would change the bills of saved lines.
-3. **How safe must saved lines be?** A browser that's killed can lose its last minute of changes.
+2. **How safe must saved lines be?** A browser that's killed can lose its last minute of changes.
    And if one saved line can't be read, as after a change by hand, all three mountains open blank
    with no notice, and the old text is only kept under `zigzag.plans.unread`. A record for each
    mountain would mend both, but an older release wouldn't see what was saved that way.
@@ -76,8 +71,13 @@ The brief left these open:
   least 40 m from the next.
 - A line is refused if it's too short for its climb, crosses itself, or comes within 6 m of itself
   away from a switch. Two legs that share a switch have 200 m of track between them in which to
-  draw apart, though not to cross. A refused line stays on the map to be mended, but no train runs
-  on it.
+  draw apart, though not to cross.
+- Nor may one of those two legs lie on top of the other. Take each end of each span of one, and the
+  nearest point on the map of each span of the other. Where the two are less than 2 m apart, their
+  rails may differ in height by 4 m at most. Heights aren't final until a line reaches the mine, so
+  this is judged only on a line that would otherwise be accepted.
+- A refused line stays on the map to be mended, but no train runs on it and it earns no star. Saved
+  lines and links are judged afresh whenever they're opened.
 
 ## The code
 

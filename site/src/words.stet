@@ -42,6 +42,8 @@ pub fn advice(line: Survey) -> (Text, Text) {
     )
     :collides(_) =>
       ("Refused: the line runs into itself.", "Drag the tracks apart at the red ring.")
+    :stacked(_) =>
+      ("Refused: one track lies on top of another.", "Drag the tracks apart at the red ring.")
     :accepted => (
       "Accepted: {meters(line.rails.length())} of track, with {line.stubs.size.with_noun("zigzag")}.",
       "Drag the pegs, the track or the buffer stops to improve it.",

@@ -2,7 +2,7 @@ import random
 import ./alignment { Alignment }
 import ./geometry { distance, point }
 import ./plan { Peg, Plan }
-import ./samples { FewPegs, drawn, plan_through, winding }
+import ./samples { FewPegs, drawn, plan_through, stray_span, winding }
 import ./track { Post }
 
 fn collision(places: [(Int, Int)]) -> Point? {
@@ -141,13 +141,4 @@ test "so are three, where one that's clear mustn't hide the other two" (seed: In
       stray_span(:leg(5), edit rng),
     ])
   }
-}
-
-fn stray_span(section: Section, edit rng: random.Rng) -> Span {
-  from = point(rng.float(), rng.float()) * 35.0
-  angle = (rng.float() * 360.0).to_radians()
-  to = from
-    + point(angle.cos(), angle.sin())
-      * if rng.chance(0.5) { 10.99 } else { 1.01 + rng.float() * 9.0 }
-  Span(section, Post { at: from, ground: 0 }, Post { at: to, ground: 0 })
 }

@@ -62,3 +62,13 @@ pub fn pinched(seed: Int) -> Plan {
   posted = Plan { ..example, gradient: rng.between(45, 60) }
   posted.after(:insert(stub.peg + 1, parting)) catch _ { posted }
 }
+
+// A span that lies any way in a small square, and is often as long as a span can be.
+pub fn stray_span(section: Section, edit rng: random.Rng) -> Span {
+  from = point(rng.float(), rng.float()) * 35.0
+  angle = (rng.float() * 360.0).to_radians()
+  to = from
+    + point(angle.cos(), angle.sin())
+      * if rng.chance(0.5) { 10.99 } else { 1.01 + rng.float() * 9.0 }
+  Span(section, Post { at: from, ground: 0 }, Post { at: to, ground: 0 })
+}

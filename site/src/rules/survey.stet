@@ -11,7 +11,20 @@ import ./stacking
 import ./track { Post, Span, length_in, reach }
 import ./train
 
-pub type Verdict = accepted | unfinished | too_short(meters: Int) | collides(at: Point)
+pub type Verdict =
+  | accepted
+  | unfinished
+  | too_short(meters: Int)
+  | collides(at: Point)
+  | stacked(at: Point)
+
+// Where the track has to be mended, if the line is refused for what's at one place.
+pub fn Verdict.fault(self) -> Point? {
+  match self {
+    :collides(at) | :stacked(at) => at
+    :accepted | :unfinished | :too_short(_) => none
+  }
+}
 
 pub type Survey {
   pub readonly plan: Plan,
@@ -38,8 +51,8 @@ pub type Survey {
   // No accepted line has one leg on top of the next.
   claim if @verdict is :accepted { stacking.has_no_stack(@rails, @stubs.size) }
   // Nor is one accepted if it was found to run into itself. Any other is refused only if it's too
-  // short, and then it's told the fewest meters of leg that would do.
-  claim is_fair(@verdict, @plan, @rails, @mine_height)
+  // short, when it's told the fewest meters of leg that would do, or else if it's stacked.
+  claim is_fair(@verdict, @plan, @stubs, @rails, @mine_height)
   // The bill is for these very rails.
   claim is_price_of(@bill, @rails)
   // It has a dead end at each of the plan's sharp turns.
@@ -59,8 +72,15 @@ pub type Survey {
   // It's the longest train that fits them all and that the engine can pull up these very rails.
   claim is_longest_train(@wagons, @plan.mountain, @stubs, @rails)
 
-spec fn is_fair(verdict: Verdict, plan: Plan, rails: Profile, mine_height: Int) -> Bool {
+spec fn is_fair(
+  verdict: Verdict,
+  plan: Plan,
+  stubs: [Stub],
+  rails: Profile,
+  mine_height: Int,
+) -> Bool {
   is_clear = clearance.find_collision(rails.spans) is none
+  is_stacked = not stacking.has_no_stack(rails, stubs.size)
   most_rise =
     rails.spans.sum(span => if span.section is :leg(_) { plan.gradient * span.length } else { 0 })
   lack = (mine_height - rails.heights[0]).abs() - most_rise
@@ -71,7 +91,8 @@ spec fn is_fair(verdict: Verdict, plan: Plan, rails: Profile, mine_height: Int) 
       and plan.is_joined
       and meters > 0
       and (meters - 1) * plan.gradient < lack <= meters * plan.gradient
-    :accepted => is_clear and plan.is_joined and lack <= 0
+    :stacked(_) => is_clear and plan.is_joined and lack <= 0 and is_stacked
+    :accepted => is_clear and plan.is_joined and lack <= 0 and not is_stacked
   }
 }
 
@@ -100,14 +121,17 @@ pub fn Survey.new(plan: Plan) -> Survey {
 
   wagons =
     train.most_wagons(mountain.engine, stubs.map(stub => stub.length), rails.steepest_climb())
-  verdict = judge(plan, spans, shortfall)
+  verdict = judge(plan, stubs, rails, shortfall)
   Survey { plan, stubs, rails, mine_height, bill: bill.price(rails), wagons, verdict }
 }
 
-fn judge(plan: Plan, spans: [Span], shortfall: Int) -> Verdict {
-  if clearance.find_collision(spans) is some(at) { return :collides(at) }
+fn judge(plan: Plan, stubs: [Stub], rails: Profile, shortfall: Int) -> Verdict {
+  if clearance.find_collision(rails.spans) is some(at) { return :collides(at) }
   if not plan.is_joined { return :unfinished }
-  if shortfall > 0 { :too_short(shortfall.ceil_div(plan.gradient)) } else { :accepted }
+  if shortfall > 0 { return :too_short(shortfall.ceil_div(plan.gradient)) }
+
+  // This comes last, since the rails' heights aren't final until they reach the mine.
+  if stacking.find_stack(rails, stubs.size) is some(at) { :stacked(at) } else { :accepted }
 }
 
 // The terms of a contract, each of which earns a star.

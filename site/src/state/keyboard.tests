@@ -55,3 +55,9 @@ test "the help describes this mountain's engine, and lists the keys" {
   tab.click("Back to the map")
   expect tab.count(css("dialog")) == 0
 }
+
+test "the help says what track can't be built" {
+  tab = open_tab("/")
+  tab.click("Help")
+  expect tab.has_text(css("dialog"), "less than 2 m apart, their rails may differ in height by 4 m")
+}

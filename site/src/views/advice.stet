@@ -20,7 +20,7 @@ pub view AdviceBar() {
     <p role="status">
       <strong
         class.success={desk.line.verdict is :accepted}
-        class.danger={desk.line.verdict is :too_short(_) | :collides(_)}
+        class.danger={desk.line.verdict is not :accepted | :unfinished}
       >
         {headline}
       </strong>

@@ -2,6 +2,7 @@ import widgets/dialog
 import widgets/shortcuts
 import ../rules/alignment { sharpest_turn }
 import ../rules/earthworks { deepest_cutting, highest_embankment }
+import ../rules/stacking { highest_step, shared_bed }
 import ../rules/train { Engine, wagon_length, wagon_tonnes }
 import ../state/keyboard
 import ../words
@@ -16,6 +17,11 @@ pub view Help(engine: Engine, on.close) {
     <Topic title="Lay track.">
       "Click to set pegs, or draw in one stroke, and end at the mine. Any turn sharper than "
       "{sharpest_turn.to_fixed(0)}° becomes a zigzag. Drag a peg to move it, or the track to bend it."
+    </Topic>
+    <Topic title="Keep it buildable.">
+      "A line is refused if it runs into itself, or if one track lies on top of another. Where two "
+      "legs leave a switch less than {shared_bed.to_fixed(0)} m apart, their rails may differ in "
+      "height by {words.height(highest_step)} at most. A red ring marks the place."
     </Topic>
     <Topic title="Stay near the ground.">
       "The rails never exceed the posted gradient, so you pay for wherever the ground disagrees. "
