@@ -1,6 +1,7 @@
 import test_tabs { BrowserTab, css, open_tab }
+import ../acting { drag_map }
 import ../reading { figures, headline }
-import ../rules/geometry { Point, point }
+import ../rules/geometry { Point, distance, point }
 
 with test_tabs
 
@@ -52,4 +53,32 @@ test "tracks that are 3.7 m different in height where they part are accepted" {
   tab = open_tab("/?line=santa_rosa.60.joined.580-210-60.120-190-60")
   expect_acceptance(tab)
   expect tab.is_visible("Vicuña and 3 wagons, 52 m") and figures(tab, ".total") == [658_376]
+}
+
+const hooked = "472-332-60.162-315-60.297-250-60"
+
+test "a line with a kink of 79 degrees beside a switch is refused, and the place is ringed" {
+  tab = open_tab("/?line=santa_rosa.60.joined.{hooked}.300-210-60")
+  expect_refusal(tab, "the track bends too sharply", 4)
+  expect tab.texts(css(".advice p span")) == ["Drag the pegs near the red ring to ease the bend."]
+  expect distance(ring(tab), point(300.0, 210.0)) < 25.0
+  expect figures(tab, ".total") == [478_218]
+}
+
+test "a kink is reported before a line that's too short, or unfinished" {
+  short = open_tab("/?line=santa_rosa.20.joined.{hooked}.300-210-60")
+  expect_refusal(short, "the track bends too sharply", 4)
+
+  open = open_tab("/?line=santa_rosa.60.open.{hooked}.300-210-60.400-207-60", browser: "phone")
+  expect_refusal(open, "the track bends too sharply", 5)
+  expect open.count(css(".collision")) == 1
+}
+
+test "a kink of 64 degrees is refused, and is mended by dragging its peg until it's 52" {
+  tab = open_tab("/?line=santa_rosa.60.joined.{hooked}.300-190-60")
+  expect_refusal(tab, "the track bends too sharply", 4)
+
+  drag_map(tab, [(300.0, 190.0), (320.0, 200.0)])
+  expect_acceptance(tab)
+  expect figures(tab, ".total") == [515_758]
 }

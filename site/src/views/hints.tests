@@ -62,6 +62,14 @@ test "the crosshair is told whatever the pointer would be, and whichever moved l
   expect seen.any(part => part.contains("Zigzag")) and seen.any(part => part.contains("refused"))
 }
 
+test "the next stretch warns of a kink before it's laid" {
+  tab = open_tab("/?line=santa_rosa.60.open.472-332-60.162-315-60.297-250-60.300-210-60")
+  tab.point_at(css("#map"), 310.0, 110.0)
+  expect tab.count(css(".proposed")) == 1 and tab.count(css(".proposed.refused")) == 0
+  tab.point_at(css("#map"), 400.0, 207.0)
+  expect tab.count(css(".proposed.refused")) == 1 and tab.count(css(".collision")) == 0
+}
+
 test "the guides begin at the railhead, and go when the line is finished" {
   tab = open_tab("/")
   click_map(tab, 500.0, 450.0)
