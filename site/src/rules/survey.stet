@@ -4,6 +4,7 @@ import ./balance
 import ./bill { Bill, is_price_of }
 import ./clearance
 import ./geometry { Point }
+import ./kinks
 import ./mountains { Mountain }
 import ./plan { Plan }
 import ./profile { Profile }
@@ -48,7 +49,8 @@ pub type Survey {
   }
   // A line is never accepted with its rails ending below the mine, or above it.
   claim if @verdict is :accepted { @plan.is_joined and @rails.end_height() == @mine_height }
-  // No accepted line has one leg on top of the next.
+  // No accepted line has a kink, or one leg on top of the next.
+  claim if @verdict is :accepted { kinks.has_no_kink(@rails.spans) }
   claim if @verdict is :accepted { stacking.has_no_stack(@rails, @stubs.size) }
   // Nor is one accepted if it was found to run into itself. Any other is refused only if it's too
   // short, when it's told the fewest meters of leg that would do, or else if it's stacked.
