@@ -15,11 +15,7 @@ It's written in Stet, whose pages are experimental. It has only been tried in Ch
 
 The brief doesn't settle these. To see an example, put it after the page's address.
 
-1. **Should there be a least radius?** The limit of 60° is on the turn at a peg. The track bends
-   again to meet a dead end, and this accepted line has a kink of 79° between two spans:
-   `?line=santa_rosa.60.joined.472-332-60.162-315-60.297-250-60.300-210-60`. It could be refused, or
-   eased by a longer approach, which would change the bills of saved lines.
-2. **How safe must saved lines be?** A browser that's killed can lose its last minute of changes.
+1. **How safe must saved lines be?** A browser that's killed can lose its last minute of changes.
    And if one saved line can't be read, as after a change by hand, all three mountains open blank
    with no notice, and the old text is only kept under `zigzag.plans.unread`. A record for each
    mountain would mend both, but an older release wouldn't see what was saved that way.
@@ -76,6 +72,12 @@ The brief left these open:
   nearest point on the map of each span of the other. Where the two are less than 2 m apart, their
   rails may differ in height by 4 m at most. Heights aren't final until a line reaches the mine, so
   this is judged only on a line that would otherwise be accepted.
+- A line is refused if any span turns more than 60° from the one before it, as the train meets them.
+  That includes running into a dead end and backing out onto the next leg. There's no other least
+  radius.
+- A collision is reported first, then a kink, then a line that's unfinished or too short, and last
+  one track on top of another. The first two show as soon as they're drawn, and the preview of the
+  next stretch warns of them. A red ring marks one place to mend.
 - A refused line stays on the map to be mended, but no train runs on it and it earns no star. Saved
   lines and links are judged afresh whenever they're opened.
 

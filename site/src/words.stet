@@ -42,6 +42,8 @@ pub fn advice(line: Survey) -> (Text, Text) {
     )
     :collides(_) =>
       ("Refused: the line runs into itself.", "Drag the tracks apart at the red ring.")
+    :kinked(_) =>
+      ("Refused: the track bends too sharply.", "Drag the pegs near the red ring to ease the bend.")
     :stacked(_) =>
       ("Refused: one track lies on top of another.", "Drag the tracks apart at the red ring.")
     :accepted => (

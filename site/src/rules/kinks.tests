@@ -1,5 +1,7 @@
-import ./samples { winding }
+import ./geometry { point }
+import ./samples { plan_through, span_between, winding }
 import ./survey { Survey }
+import ./track { Section }
 
 // Each run that the train makes without reversing, as the posts that it passes.
 fn runs_of(spans: [Span]) -> List<List<Point>> {
@@ -38,6 +40,37 @@ test "a winding line that's clear of itself is refused just when the train would
   for i in 0..10 {
     line = Survey(winding(Int(seed) * 10 + i))
     if line.verdict is :collides(_) { continue }
-    expect (line.verdict == :unfinished) == (kinked_places(line.rails.spans) == [])
+    places = kinked_places(line.rails.spans)
+    match line.verdict {
+      :kinked(at) => expect places.has(at)
+      else => expect line.verdict == :unfinished and places == []
+    }
   }
+}
+
+// A span of 10 m, at this angle from east.
+fn span_from(section: Section, from: Point, degrees: F64) -> Span {
+  angle = degrees.to_radians()
+  span_between(section, from, from + point(angle.cos(), angle.sin()) * 10.0)
+}
+
+// Real legs meet a dead end nearly in line with it, so drawn lines never try the last two.
+test "the limit is 60 degrees along a leg, into a dead end, and backing out of one" {
+  degrees = each(0.0, 59.99, -59.99, 60.01, -60.01, 180.0)
+  joint = point(10.0, 0.0)
+  expected = if degrees.abs() > 60.0 { some(joint) } else { none }
+  arriving = span_from(:leg(1), point(0.0, 0.0), 0.0)
+  expect find_kink([arriving, span_from(:leg(1), joint, degrees)]) == expected
+  expect find_kink([arriving, span_from(:stub(1), joint, degrees)]) == expected
+
+  stub = [span_from(:stub(1), joint, 0.0), span_from(:stub(1), point(20.0, 0.0), 0.0)]
+  expect find_kink([arriving] + stub + [span_from(:leg(2), joint, 180.0 + degrees)]) == expected
+}
+
+test "a collision is reported before a kink" {
+  hooked = [(472, 332), (162, 315), (297, 250), (300, 210), (400, 207)]
+  expect Survey(plan_through(hooked)).verdict is :kinked(_)
+
+  crossed = Survey(plan_through(hooked + [(440, 500), (300, 380)]))
+  expect crossed.verdict is :collides(_) and kinked_places(crossed.rails.spans) != []
 }

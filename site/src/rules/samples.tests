@@ -2,7 +2,7 @@
 import random
 import ./alignment { Alignment }
 import ./examples { example_for }
-import ./geometry { heading, point }
+import ./geometry { Point, heading, point }
 import ./mountains { Mountain }
 import ./plan { Peg, Plan }
 import ./track { Gradient, Post, Section, Span }
@@ -63,6 +63,10 @@ pub fn pinched(seed: Int) -> Plan {
   posted.after(:insert(stub.peg + 1, parting)) catch _ { posted }
 }
 
+pub fn span_between(section: Section, from: Point, to: Point) -> Span {
+  Span(section, Post { at: from, ground: 0 }, Post { at: to, ground: 0 })
+}
+
 // A span that lies any way in a small square, and is often as long as a span can be.
 pub fn stray_span(section: Section, edit rng: random.Rng) -> Span {
   from = point(rng.float(), rng.float()) * 35.0
@@ -70,5 +74,5 @@ pub fn stray_span(section: Section, edit rng: random.Rng) -> Span {
   to = from
     + point(angle.cos(), angle.sin())
       * if rng.chance(0.5) { 10.99 } else { 1.01 + rng.float() * 9.0 }
-  Span(section, Post { at: from, ground: 0 }, Post { at: to, ground: 0 })
+  span_between(section, from, to)
 }

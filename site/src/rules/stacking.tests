@@ -1,6 +1,6 @@
 import random
 import ./geometry { distance_to_line, point }
-import ./samples { pinched, stray_span }
+import ./samples { pinched, span_between, stray_span }
 import ./survey { Survey }
 import ./track { Post, Section, Span }
 
@@ -30,17 +30,13 @@ test "a line that's otherwise sound is accepted just when no leg lies on top of 
 ) {
   set_time_limit(120s)
   line = Survey(pinched(seed))
-  if line.verdict is :collides(_) | :too_short(_) { return }
+  if line.verdict is :collides(_) | :kinked(_) | :too_short(_) { return }
 
   places = stacked_places(line.rails)
   match line.verdict {
     :stacked(at) => expect places.has(at)
     else => expect line.verdict == :accepted and places == []
   }
-}
-
-fn span_between(section: Section, from: Point, to: Point) -> Span {
-  Span(section, Post { at: from, ground: 0 }, Post { at: to, ground: 0 })
 }
 
 // Two spans and the heights of their ends, of which the first is 0. The rails get from one to the

@@ -17,12 +17,13 @@ pub type Verdict =
   | unfinished
   | too_short(meters: Int)
   | collides(at: Point)
+  | kinked(at: Point)
   | stacked(at: Point)
 
 // Where the track has to be mended, if the line is refused for what's at one place.
 pub fn Verdict.fault(self) -> Point? {
   match self {
-    :collides(at) | :stacked(at) => at
+    :collides(at) | :kinked(at) | :stacked(at) => at
     :accepted | :unfinished | :too_short(_) => none
   }
 }
@@ -52,8 +53,8 @@ pub type Survey {
   // No accepted line has a kink, or one leg on top of the next.
   claim if @verdict is :accepted { kinks.has_no_kink(@rails.spans) }
   claim if @verdict is :accepted { stacking.has_no_stack(@rails, @stubs.size) }
-  // Nor is one accepted if it was found to run into itself. Any other is refused only if it's too
-  // short, when it's told the fewest meters of leg that would do, or else if it's stacked.
+  // Nor is one accepted if it was found to run into itself. Any other is refused only for a reason
+  // that it really has, and one that's too short is told the fewest meters of leg that would do.
   claim is_fair(@verdict, @plan, @stubs, @rails, @mine_height)
   // The bill is for these very rails.
   claim is_price_of(@bill, @rails)
@@ -86,15 +87,17 @@ spec fn is_fair(
   most_rise =
     rails.spans.sum(span => if span.section is :leg(_) { plan.gradient * span.length } else { 0 })
   lack = (mine_height - rails.heights[0]).abs() - most_rise
+  is_sound = is_clear and kinks.has_no_kink(rails.spans)
   match verdict {
     :collides(_) => not is_clear
-    :unfinished => is_clear and not plan.is_joined
-    :too_short(meters) => is_clear
+    :kinked(_) => is_clear and not kinks.has_no_kink(rails.spans)
+    :unfinished => is_sound and not plan.is_joined
+    :too_short(meters) => is_sound
       and plan.is_joined
       and meters > 0
       and (meters - 1) * plan.gradient < lack <= meters * plan.gradient
-    :stacked(_) => is_clear and plan.is_joined and lack <= 0 and is_stacked
-    :accepted => is_clear and plan.is_joined and lack <= 0 and not is_stacked
+    :stacked(_) => is_sound and plan.is_joined and lack <= 0 and is_stacked
+    :accepted => is_sound and plan.is_joined and lack <= 0 and not is_stacked
   }
 }
 
@@ -129,6 +132,7 @@ pub fn Survey.new(plan: Plan) -> Survey {
 
 fn judge(plan: Plan, stubs: [Stub], rails: Profile, shortfall: Int) -> Verdict {
   if clearance.find_collision(rails.spans) is some(at) { return :collides(at) }
+  if kinks.find_kink(rails.spans) is some(at) { return :kinked(at) }
   if not plan.is_joined { return :unfinished }
   if shortfall > 0 { return :too_short(shortfall.ceil_div(plan.gradient)) }
 

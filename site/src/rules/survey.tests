@@ -72,7 +72,9 @@ test "the tight curve beside a switch is no steeper than is posted" {
   pegs =
     "885-402-200.557-332-159.501-373-200.229-259-126.100-274-30.136-227-121.536-222-81.559-165-30"
   survey = Survey(link.decode("infiernillo.44.joined.{pegs}") else panic("the link is damaged"))
-  expect survey.verdict == :accepted
+
+  // The curve turns 61° at one post, so the line is refused, but its rails are laid all the same.
+  expect survey.verdict is :kinked(_) and survey.rails.end_height() == survey.mine_height
   expect_posted_gradient(survey)
 }
 

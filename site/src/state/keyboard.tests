@@ -59,5 +59,6 @@ test "the help describes this mountain's engine, and lists the keys" {
 test "the help says what track can't be built" {
   tab = open_tab("/")
   tab.click("Help")
+  expect tab.has_text(css("dialog"), "the track that's laid bends more than 60° at once")
   expect tab.has_text(css("dialog"), "less than 2 m apart, their rails may differ in height by 4 m")
 }

@@ -61,7 +61,7 @@ test "a line with a kink of 79 degrees beside a switch is refused, and the place
   tab = open_tab("/?line=santa_rosa.60.joined.{hooked}.300-210-60")
   expect_refusal(tab, "the track bends too sharply", 4)
   expect tab.texts(css(".advice p span")) == ["Drag the pegs near the red ring to ease the bend."]
-  expect distance(ring(tab), point(300.0, 210.0)) < 25.0
+  expect distance(ring(tab), point(289.0, 243.0)) < 1.0
   expect figures(tab, ".total") == [478_218]
 }
 

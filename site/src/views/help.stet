@@ -19,9 +19,10 @@ pub view Help(engine: Engine, on.close) {
       "{sharpest_turn.to_fixed(0)}° becomes a zigzag. Drag a peg to move it, or the track to bend it."
     </Topic>
     <Topic title="Keep it buildable.">
-      "A line is refused if it runs into itself, or if one track lies on top of another. Where two "
-      "legs leave a switch less than {shared_bed.to_fixed(0)} m apart, their rails may differ in "
-      "height by {words.height(highest_step)} at most. A red ring marks the place."
+      "A line is refused if it runs into itself, or if the track that's laid bends more than "
+      "{sharpest_turn.to_fixed(0)}° at once, as it can beside a switch. Nor may one track lie on top "
+      "of another: where two legs leave a switch less than {shared_bed.to_fixed(0)} m apart, their "
+      "rails may differ in height by {words.height(highest_step)} at most. A red ring marks the place."
     </Topic>
     <Topic title="Stay near the ground.">
       "The rails never exceed the posted gradient, so you pay for wherever the ground disagrees. "

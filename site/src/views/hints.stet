@@ -25,7 +25,7 @@ pub view NextStretch(line: Survey, to: Point) {
 
   <path
     class="proposed"
-    class.refused={next.verdict is :collides(_)}
+    class.refused={next.verdict.fault() is not none}
     d={svg.line([line.plan.railhead(), end])}
   />
   if is_zigzag and next.stubs.last() is some(stub) {
