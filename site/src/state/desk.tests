@@ -146,6 +146,30 @@ test "saved text that posts too steep a gradient is ignored" {
   expect tab.value("Posted gradient") == "40"
 }
 
+const too_steep = `{"plans":[{"mountain":"santa_rosa","gradient":200}]}`
+const lost_lines = "Your saved lines couldn't be read, so the map starts blank."
+
+fn open_with_saved(text: Str, address: Str = "/") -> BrowserTab {
+  tab = open_blank_tab()
+  tab.store(:local, "zigzag.plans", text)
+  tab.visit(address)
+  tab
+}
+
+test "saved lines that can't be read are owned up to until a peg is set, and are set aside" {
+  tab = open_with_saved(too_steep)
+  expect tab.is_visible(lost_lines) and tab.count(css(".peg")) == 0
+
+  click_map(tab, 500.0, 450.0)
+  expect not tab.is_visible(lost_lines)
+  expect tab.stored(:local, "zigzag.plans.unread") == too_steep
+
+  tab.reload()
+  expect has_peg(tab, 500, 450) and not tab.is_visible(lost_lines)
+}
+
+test "a first visit is told of no lost lines" { expect not open_tab("/").is_visible(lost_lines) }
+
 test "drawing goes on when the browser has no room to save" {
   tab = open_tab("/")
   tab.set_storage_full(true)
