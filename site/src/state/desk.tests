@@ -1,5 +1,5 @@
 import random
-import test_tabs { BrowserTab, css, open_blank_tab, open_tab }
+import test_tabs { BrowserTab, css, open_blank_tab, open_tab, wait }
 import ../acting { click_map, drag_map, draw_two_zigzags, hold_and_move }
 import ../reading { figures, has_peg }
 
@@ -169,6 +169,63 @@ test "saved lines that can't be read are owned up to until a peg is set, and are
 }
 
 test "a first visit is told of no lost lines" { expect not open_tab("/").is_visible(lost_lines) }
+
+const one_peg = `{"plans":[{"mountain":"santa_rosa","pegs":[{"x":500,"y":450}]}]}`
+
+type Encounter = on_opening | on_opening_a_link | while_open
+
+test "however saved text is met, the page either has its lines or says that it hasn't" {
+  set_time_limit(120s)
+  text = each(
+    one_peg,
+    "",
+    one_peg.first_bytes(40),
+    one_peg.replace("santa_rosa", "everest"),
+    one_peg.replace("500", "5000"),
+    one_peg.replace("]}]", `]},{"mountain":"nevado","gradient":200}]`),
+  )
+  tab = match each(Encounter.all) {
+    :on_opening => open_with_saved(text)
+    :on_opening_a_link => open_with_saved(text, address: "/?line=nevado.40.open.700-400-60")
+    :while_open => {
+      opened = open_with_saved(one_peg)
+      opened.store(:local, "zigzag.plans", text)
+      opened
+    }
+  }
+
+  tab.click("Santa Rosa")
+  expect has_peg(tab, 500, 450) == (text == one_peg)
+  expect tab.is_visible(lost_lines) == (text != one_peg)
+}
+
+type Response = dismiss | agree | post | post_with_no_room | draw_in_another_tab
+
+test "the notice of lost lines stays until it's dismissed or a line is changed" {
+  set_time_limit(120s)
+  tab = open_with_saved(too_steep)
+  tab.click("Infiernillo")
+  for key in ["right", "escape", "ctrl+z", "r"] { tab.press_in(css("#map"), key) }
+  wait(1h)
+  expect tab.is_visible(lost_lines)
+
+  response = each(Response.all)
+  tab.set_storage_full(response == :post_with_no_room)
+  match response {
+    :dismiss => tab.click("Dismiss")
+    :agree => tab.click("OK")
+    :post | :post_with_no_room => tab.type("Posted gradient", "50")
+    :draw_in_another_tab => open_tab("/").click("Show an example")
+  }
+
+  expect not tab.is_visible(lost_lines)
+  tab.click("El Nevado")
+  expect not tab.is_visible(lost_lines)
+
+  // Whichever it was, the old text hasn't been destroyed.
+  keys = ["zigzag.plans", "zigzag.plans.unread"]
+  expect keys.any(key => tab.stored(:local, key) == too_steep)
+}
 
 test "drawing goes on when the browser has no room to save" {
   tab = open_tab("/")
