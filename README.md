@@ -11,15 +11,6 @@ It's written in Stet, whose pages are experimental. It has only been tried in Ch
     stet test --thorough --scripts    # runs the tests, many of them in Chromium
     stet release                      # writes the site to site/dist
 
-## Open questions for the owner
-
-The brief doesn't settle these. To see an example, put it after the page's address.
-
-1. **How safe must saved lines be?** A browser that's killed can lose its last minute of changes.
-   And if one saved line can't be read, as after a change by hand, all three mountains open blank
-   with no notice, and the old text is only kept under `zigzag.plans.unread`. A record for each
-   mountain would mend both, but an older release wouldn't see what was saved that way.
-
 ## How to use it
 
 - **Click the map** to set pegs, or draw in one stroke, and end at the mine. A turn of more than 60°
@@ -32,6 +23,13 @@ The brief doesn't settle these. To see an example, put it after the page's addre
 Lines are saved in the browser, Share copies a link to one, and Help lists the keys. A mountain's
 Undo lasts until the page is reloaded, or another tab changes that mountain. A drag that's
 interrupted changes nothing.
+
+Saving has two limits:
+
+- A browser that's killed can lose its last minute of changes.
+- If any of the saved text can't be read, all three mountains open blank. The page says so until you
+  dismiss that or change a line, and opening a link doesn't count as a change. The next save sets the
+  old text aside, under `zigzag.plans.unread`. Until then, a reload brings the notice back.
 
 ## The rules
 

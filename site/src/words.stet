@@ -28,6 +28,8 @@ pub fn refusal(reason: Refusal) -> Text {
   }
 }
 
+pub const lost_lines = "Your saved lines couldn't be read, so the map starts blank."
+
 // Where the line stands, and what to do next.
 pub fn advice(line: Survey) -> (Text, Text) {
   match line.verdict {

@@ -19,6 +19,9 @@ var histories = Map<Mountain, History<Plan>>()
 // Each mountain's plan as this tab last saved it, which is where its history leaves off.
 var saved_here = Map<Mountain, Plan>()
 
+// The saved text couldn't be read, and since then nobody has dismissed that or changed a line.
+var has_lost_lines = @drawer.is_unreadable
+
 // What's shown during a drag. It replaces the kept plan only when the drag ends.
 var draft: Plan? = none
 
@@ -88,9 +91,17 @@ pub fn keep(changed: Plan) {
   save(changed)
 }
 
+// A link's line is saved as the page opens, before anyone could have read about their own.
+pub fn keep_from_link(sent: Plan) {
+  had_lost_lines = copy @has_lost_lines
+  keep(sent)
+  @has_lost_lines = had_lost_lines
+}
+
 fn save(changed: Plan) {
   settle()
   if changed == @kept { return }
+  @has_lost_lines = false
   @saved_here[changed.mountain] = changed
   @drawer.change(it => {
     it.plans.retain(saved => saved.mountain != changed.mountain)
@@ -104,5 +115,14 @@ fn take_in_outside_change() {
     if not @drawer.value.plans.has(plan) { _ = @histories.swap_remove(place) }
   }
 
+  if not @drawer.is_unreadable { @has_lost_lines = false }
   settle()
+}
+
+// Stopping this takes its toast away.
+task own_up_to_lost_lines {
+  run while @has_lost_lines
+
+  _ = await toasts.show_with_button(words.lost_lines, "OK", kind: :warning, duration: 0s)
+  @has_lost_lines = false
 }

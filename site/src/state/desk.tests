@@ -184,7 +184,8 @@ test "however saved text is met, the page either has its lines or says that it h
     one_peg.replace("500", "5000"),
     one_peg.replace("]}]", `]},{"mountain":"nevado","gradient":200}]`),
   )
-  tab = match each(Encounter.all) {
+  encounter = each(Encounter.all)
+  tab = match encounter {
     :on_opening => open_with_saved(text)
     :on_opening_a_link => open_with_saved(text, address: "/?line=nevado.40.open.700-400-60")
     :while_open => {
@@ -194,9 +195,10 @@ test "however saved text is met, the page either has its lines or says that it h
     }
   }
 
+  // A page that's already open goes on with the lines that it last read.
+  has_lines = text == one_peg or encounter == :while_open
   tab.click("Santa Rosa")
-  expect has_peg(tab, 500, 450) == (text == one_peg)
-  expect tab.is_visible(lost_lines) == (text != one_peg)
+  expect has_peg(tab, 500, 450) == has_lines and tab.is_visible(lost_lines) == not has_lines
 }
 
 type Response = dismiss | agree | post | post_with_no_room | draw_in_another_tab
