@@ -79,6 +79,17 @@ The brief left these open:
 - A refused line stays on the map to be mended, but no train runs on it and it earns no star. Saved
   lines and links are judged afresh whenever they're opened.
 
+### Engines and wagons
+
+| Mountain | Engine | Length | Weight | Pull |
+|-|-|-:|-:|-:|
+| Santa Rosa | Vicuña | 16 m | 60 t | 9,000 kg |
+| Infiernillo | Puma | 20 m | 80 t | 11,500 kg |
+| El Nevado | Cóndor | 24 m | 120 t | 16,000 kg |
+
+A wagon is 12 m long and weighs 20 t. Each tonne of the train, the engine's included, takes 5 kg of
+pull on the level, and 1 kg more for each 0.1% of climb.
+
 ## The code
 
 In site/src, rules/ has the rules and their claims, and survey.stet is the place to start there.

@@ -14,3 +14,26 @@ test "the engine sets the train when the dead ends are long, or there are none" 
 test "a dead end may have room for nothing but the engine" {
   expect most_wagons(:condor, [30], 20) == 0
 }
+
+// The claims share these with the code, so they're written out again here, from README.md.
+table published(engine: Engine) -> (Int, Int, Int) {
+  :vicuna => (16, 60, 9000)
+  :puma   => (20, 80, 11_500)
+  :condor => (24, 120, 16_000)
+}
+
+test "each engine has its published figures, and takes the wagons that they allow" {
+  engine = each(Engine.all)
+  (length, tonnes, pull) = published(engine)
+  expect (engine.length, engine.tonnes, engine.pull) == (length, tonnes, pull)
+
+  for climb in 0..=60 {
+    wagons = most_wagons(engine, [], climb)
+    expect (tonnes + 20 * wagons) * (5 + climb) <= pull < (tonnes + 20 * (wagons + 1)) * (5 + climb)
+  }
+
+  for room in 30..=200 {
+    wagons = most_wagons(engine, [room], 0)
+    expect length + 12 * wagons <= room < length + 12 * (wagons + 1)
+  }
+}
