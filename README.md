@@ -36,9 +36,10 @@ Saving has two limits:
 | Rule | What's proved | What's only tested |
 |-|-|-|
 | No accepted track exceeds the posted gradient. | Track is made of straight spans, and each one's length is its distance on the map, rounded down to a meter. No span rises or falls by more than is posted for that distance, give or take two micrometers of it, and those in a dead end are level. The spans join up, starting on the ground at the station. An accepted line ends on the ground at the mine. | That the spans follow the pegs in between, and the shape of the ground itself. |
-| The train takes the most wagons that fit every dead end and that the engine can pull. | There's a dead end at each sharp turn and at no other peg, and it's no longer than was asked for. It has exactly as much level track as its length says, and is the only way from one leg to the next. The engine and its wagons fit that track, the engine can pull them up the line's steepest climb, and one more wagon would break one of those. That's the number of wagons that sets out. | Which turns are sharp. That a dead end is straight, and as long as was asked for if the map has room, that a leg never doubles back, and that the moving train stops wholly inside a dead end. The figures for engines and wagons, which the claims share with the code. |
+| The train takes the most wagons that fit every dead end and that the engine can pull. | There's a dead end at each sharp turn and at no other peg, and it's no longer than was asked for. It has exactly as much level track as its length says, and is the only way from one leg to the next. The engine and its wagons fit that track, the engine can pull them up the line's steepest climb, and one more wagon would break one of those. That's the number of wagons that sets out. | Which turns are sharp. That a dead end is straight, and as long as was asked for if the map has room, that a leg never doubles back, and that the moving train stops wholly inside a dead end. The figures for engines and wagons below, which the claims share with the code. |
 | The itemized costs add up to the bill. | The items add up to the total, both by kind of work and by section. Each kind's quantity and each section's cost is just what the line's own spans call for, by their depths and lengths. Each kind's cost is its quantity times its rate, and is never negative. | The rates, which the claims share with the code. |
-| A line is refused only if it's too short or runs into itself. | A line is accepted exactly when it's joined to the mine, its legs are long enough for the climb, and no collision was found. One that's too short is told the fewest meters that would do. A refused line earns no star, and no train sets out on it. An accepted one meets the contract's terms just when it has the wagons and keeps to the budget. | Finding collisions, which is compared with a plain check of every pair of spans on generated lines. That the train is taken off when its line is changed. Counting the stars. |
+| No accepted line has a kink, or one track on top of another. | On an accepted line, every span has been measured against the one before it for a kink, and every span of a leg against every span of the next leg for height, and none was at fault. | The measuring of one such pair, and its limits of 60°, 2 m and 4 m, which the claims share with the code. It's compared with plain checks on generated lines, and tried on both sides of each limit. That the ring is at the fault. |
+| A line is refused only if it's too short, runs into itself, has a kink or lies on top of itself. | A line is accepted exactly when it's joined to the mine, its legs are long enough for the climb, and no collision, kink or track on top of another was found. Otherwise it's given the first reason that applies, in the order below. One that's too short is told the fewest meters that would do. A refused line earns no star, and no train sets out on it. An accepted one meets the contract's terms just when it has the wagons and keeps to the budget. | Finding collisions, which is compared with a plain check of every pair of spans on generated lines. That the train is taken off when its line is changed. Counting the stars. |
 
 The proofs are about surveys that finish. They don't rule out a panic, and these are checked at run
 time instead, whenever such a value is made:
