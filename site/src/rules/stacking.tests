@@ -1,5 +1,5 @@
 import random
-import ./geometry { distance_to_line, point }
+import ./geometry { distance_to_line, heading, point }
 import ./samples { pinched, span_between, stray_span }
 import ./survey { Survey }
 import ./track { Post, Section, Span }
@@ -12,12 +12,11 @@ fn stacked_places(rails: Profile) -> List<Point> {
     for j, other in rails.spans {
       if other.section != :leg(leg - 1) and other.section != :leg(leg + 1) { continue }
       for (end, height) in [(span.from.at, rails.heights[i]), (span.to.at, rails.heights[i + 1])] {
-        gap = distance_to_line(end, other.from.at, other.to.at)
-        if gap >= 2.0 { continue }
+        if distance_to_line(end, other.from.at, other.to.at) >= 2.0 { continue }
         length = (other.to.at - other.from.at).length()
-        along = min(max((end - other.from.at).length_squared() - gap * gap, 0.0).sqrt(), length)
-        slope = F64(rails.heights[j + 1] - rails.heights[j]) / length
-        if (F64(rails.heights[j]) + slope * along - F64(height)).abs() > 4000.0 { places.push(end) }
+        along = (end - other.from.at).dot(heading(other.from.at, other.to.at)).clamp(0.0, length)
+        rise = F64(rails.heights[j + 1] - rails.heights[j]) * (along / length)
+        if (F64(rails.heights[j] - height) + rise).abs() > 4000.0 { places.push(end) }
       }
     }
   }
@@ -59,6 +58,15 @@ test "rails that are less than 2 m apart may differ by 4 m, and not a millimeter
   expect find_stack(passing(1.999, side * 4000), 1) is none
   expect find_stack(passing(1.999, side * 4001), 1) == point(10.0, 0.0)
   expect find_stack(passing(2.0, side * 5000), 1) is none
+}
+
+test "that holds too where the nearest point is the end of a sloping span" {
+  first = span_between(:leg(1), point(0.0, 0.0), point(10.0, 0.0))
+  second = span_between(:leg(2), point(11.1, 0.7), point(19.0, 6.0))
+  above = each(4000, 4001)
+  rails = rails_of(first, second, [0, above, above + 500])
+  expect (find_stack(rails, 1) is none) == (above == 4000)
+  expect (stacked_places(rails) == []) == (above == 4000)
 }
 
 // A whole line is usually stacked in several places, which would hide one that's missed.
