@@ -17,6 +17,10 @@ It's written in Stet, whose pages are experimental. It has only been tried in Ch
   becomes a zigzag. The blue dots show where track could go with little digging.
 - **Drag** a peg to move it, a leg to bend it, or a dead end or its buffer stop to lengthen it.
 - **Post a gradient** from 2% to 6%. A steeper line can be shorter, but the engine pulls less up it.
+- **Ease the gradient on curves,** since they drag on the engine. A pink arrow on the map and the
+  side chart marks where it works hardest.
+- **Point at the side chart,** by mouse, touch or the arrow keys, to find a span on the map and read
+  its section, climb, curve and effort. That never changes the line.
 - **Run the train.** Each of the three mountains gives a star for reaching the mine, one for
   bringing enough wagons, and one for keeping to the budget.
 
@@ -56,8 +60,7 @@ The brief left these open:
 
 - A curve is measured in straight steps of 10 m, as with dividers, and that's the track that's drawn
   and billed.
-- The engine counts toward the train's length. Its pull is judged on the steepest climb that the
-  line really has, rounded up to 0.1%, as if the whole train were on it.
+- The engine counts toward the train's length.
 - The rails' heights minimize their distance from the ground, with anything past 3 m counted twice.
   That's cheap, but not always the very cheapest.
 - A cutting deeper than 12 m becomes a tunnel, and an embankment higher than 10 m a viaduct. Volumes
@@ -80,6 +83,29 @@ The brief left these open:
 - A refused line stays on the map to be mended, but no train runs on it and it earns no star. Saved
   lines and links are judged afresh whenever they're opened.
 
+### Curves and easing
+
+- A span's **curve** is the angle on the map between it and the next span of the same leg, left or
+  right. It's rounded to the nearest degree, halves upward, and counts as 60° at most. Dead ends and
+  each leg's last span have none. Each degree **drags** like 0.1% more climb.
+- A span's **effort** is its climb, rounded up to 0.1% and negative downhill, plus its drag.
+- The **ruling gradient** is the greatest effort on the line, and is never below zero. The engine's
+  pull is judged on it, as if the whole train were there. Drag alone refuses no line, even if the
+  engine must go up without wagons.
+- The **ruling span** has that greatest effort, and is the first from the station if several tie.
+  Every line that has track has one, even if it's downhill all the way.
+- With **easing** on, a span may climb only by the posted gradient less its drag, and not at all if
+  its drag reaches the posted gradient. Any span of a leg may still fall by the whole posted
+  gradient. Nothing moves on the map, but the rails are fitted within these limits, so a line may
+  become too short. It's then told the fewest meters of straight track that would do.
+- Easing belongs to each mountain's line, and starts off. Changing it is one step of Undo, and takes
+  a running train off. Clear keeps it. An example comes with its own gradient, and with easing off.
+- It's saved, and an eased line's link has an `e` after its gradient, as in `santa_rosa.45e.joined…`.
+  Older links and saved lines open with easing off, and with the verdict and bill that they had.
+- If the mine is left short of wagons, and the dead ends would fit all that the engine pulls, the
+  advice on arrival names the engine's remedy. If the ruling gradient exceeds the posted one, that's
+  easing, or widening the marked curve if easing is on. Otherwise it's a gentler gradient.
+
 ### Engines and wagons
 
 | Mountain | Engine | Length | Weight | Pull |
@@ -89,7 +115,7 @@ The brief left these open:
 | El Nevado | Cóndor | 24 m | 120 t | 16,000 kg |
 
 A wagon is 12 m long and weighs 20 t. Each tonne of the train, the engine's included, takes 5 kg of
-pull on the level, and 1 kg more for each 0.1% of climb.
+pull on the level, and 1 kg more for each 0.1% of effort.
 
 ## The code
 
