@@ -24,3 +24,9 @@ pub fn distance_to_line(at: Point, from: Point, to: Point) -> F64 {
   along = min(max((at - from).dot(ahead), 0.0), distance(from, to))
   distance(at, from + ahead * along)
 }
+
+// The angle between two directions, left or right, to the nearest degree. A half goes upward, even
+// if it falls short by a rounding error.
+pub fn degrees_turned(from: Point, to: Point) -> Int {
+  (from.cross(to).atan2(from.dot(to)).abs().to_degrees() + 0.5 + 1e-9).floor().to_int_clamped()
+}

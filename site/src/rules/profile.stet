@@ -1,7 +1,7 @@
 // The height of the rails along a line. Nothing but `fit` can make a Profile, so no part of the
 // page can hold track that's too steep.
 import ./geometry { distance }
-import ./track { Gradient, Span, reach }
+import ./track { Curve, Gradient, Span, curve_at, reach }
 
 // Span i runs from heights[i] to heights[i + 1].
 pub type Profile {
@@ -71,6 +71,48 @@ pub fn Profile.length(self) -> Int { @spans.sum(span => Int(span.length)) }
 // How far a span's rails are below the ground, on average. It's negative if they're above it.
 pub fn Profile.depth(self, i: Int) -> Int {
   (@spans[i].from.ground + @spans[i].to.ground - @heights[i] - @heights[i + 1]) / 2
+}
+
+// How steeply a span climbs, rounded up to a whole millimeter a meter. It's negative downhill.
+pub fn Profile.climb(self, i: Int) -> Int {
+  spec rise = @heights[i + 1] - @heights[i]
+  claim (result - 1) * @spans[i].length < rise <= result * @spans[i].length
+
+  (@heights[i + 1] - @heights[i]).ceil_div(@spans[i].length)
+}
+
+pub fn Profile.curve(self, i: Int) -> Curve { curve_at(@spans, i) }
+
+// How hard the engine works on a span, as the climb that would be as hard on straight track.
+pub fn Profile.effort(self, i: Int) -> Int { @climb(i) + @curve(i) }
+
+// The span on which the engine works hardest. Of several that tie, it's the first from the station.
+pub fn Profile.ruling_span(self) -> Int? {
+  claim (result is none) == @spans.is_empty()
+  claim if result is some(ruling) {
+    0 <= ruling < @spans.size
+      and (every i in 0..@spans.size { @effort(i) <= @effort(ruling) })
+      and every i in 0..ruling { @effort(i) < @effort(ruling) }
+  }
+
+  if @spans.is_empty() { return none }
+  var ruling = 0, greatest = @effort(0)
+  for i in 1..@spans.size {
+    effort = @effort(i)
+    if effort > greatest { (ruling, greatest) = (i, effort) }
+  }
+
+  ruling
+}
+
+// The greatest effort on the line, or zero if that's less.
+pub fn Profile.ruling_gradient(self) -> Int {
+  claim 0 <= result <= @gradient + track.sharpest_curve
+  claim every i in 0..@spans.size { @effort(i) <= result }
+  claim result == 0 or any i in 0..@spans.size { @effort(i) == result }
+
+  ruling = @ruling_span() else return 0
+  max(@effort(ruling), 0)
 }
 
 // The steepest climb on the way to the mine, rounded up to a whole millimeter a meter.

@@ -1,4 +1,4 @@
-import ./samples { spans_over }
+import ./samples { spans_heading, spans_over }
 
 test "rails go where they're wished, as far as the gradient allows" {
   profile = fit(spans_over([0, 0, 0, 0]), 40, 0, none, [250, 9000, -9000])
@@ -22,4 +22,24 @@ test "a goal that's a millimeter out of reach is missed, and the gradient is kep
 test "the steepest climb is rounded up, and a descent doesn't count" {
   expect fit(spans_over([0, 0, 0]), 40, 0, none, [251, -9000]).steepest_climb() == 26
   expect fit([], 40, 0, none, []).steepest_climb() == 0
+}
+
+test "a span's effort is its climb, rounded up and negative downhill, plus its drag" {
+  rails = fit(spans_heading([0.0, 8.0, 38.0, 38.0]), 40, 0, none, [251, 0, -9, -409])
+  expect List.filled_by(4, i => rails.climb(i)) == [26, -25, 0, -40]
+  expect List.filled_by(4, i => rails.effort(i)) == [34, 5, 0, -40]
+}
+
+test "the ruling span has the greatest effort, and is the first of those that tie" {
+  // The first span is the steepest, but the second and third each take an effort of 4.5%.
+  rails = fit(spans_heading([0.0, 0.0, 15.0, 50.0]), 40, 0, none, [400, 700, 800, 1200])
+  expect rails.ruling_span() == 1 and rails.ruling_gradient() == 45
+}
+
+test "the ruling gradient is never below zero, and only a line with no track has no ruling span" {
+  downhill = fit(spans_over([0, 0, 0, 0]), 40, 0, none, [-300, -400, -800])
+  expect downhill.ruling_span() == 1 and downhill.ruling_gradient() == 0
+
+  blank = fit([], 40, 0, none, [])
+  expect blank.ruling_span() is none and blank.ruling_gradient() == 0
 }

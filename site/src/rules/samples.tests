@@ -14,6 +14,19 @@ pub fn spans_over(grounds: [Int], section: Section = :leg(1)) -> List<Span> {
   List.filled_by(posts.size - 1, i => Span(section, posts[i], posts[i + 1]))
 }
 
+// Spans of 10 m on flat ground, which set out at these angles from east.
+pub fn spans_heading(bearings: [F64], section: Section = :leg(1)) -> List<Span> {
+  var spans = List<Span>(), at = point(0.0, 0.0)
+  for degrees in bearings {
+    angle = degrees.to_radians()
+    next = at + point(angle.cos(), angle.sin()) * 10.0
+    spans.push(span_between(section, at, next))
+    at = next
+  }
+
+  spans
+}
+
 pub fn plan_through(places: [(Int, Int)], is_joined: Bool = false) -> Plan {
   Plan { mountain: :santa_rosa, pegs: places.map(((x, y)) => Peg { x, y }), is_joined }
 }

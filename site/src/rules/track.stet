@@ -1,6 +1,6 @@
 // The pieces that a line is measured in. Lengths are whole meters and heights are whole
 // millimeters, so the rules about them are exact.
-import ./geometry { Point, distance, whole_meters }
+import ./geometry { Point, degrees_turned, distance, whole_meters }
 
 // A line is leg 1, stub 1, leg 2, stub 2 and so on, and ends with a leg. A stub is the dead end in
 // which the train reverses.
@@ -34,6 +34,25 @@ pub fn Span.new(section: Section, from: Post, to: Post) -> Span {
   claim result.length == whole_meters(from.at, to.at)
 
   Span { section, length: whole_meters(from.at, to.at), from, to }
+}
+
+pub const sharpest_curve = 60
+
+// In degrees. Each drags on a train like one more millimeter a meter of climb, so this is also the
+// span's drag.
+pub type Curve = Int where 0 <= it <= sharpest_curve
+
+// How far span i turns into the next span of its leg.
+pub fn curve_at(spans: [Span], i: Int) -> Curve {
+  // Dead ends have none, and nor does the last span of a leg.
+  claim if spans[i].section is :stub(_) or spans.get(i + 1)?.section != spans[i].section {
+    result == 0
+  }
+
+  span = spans[i]
+  next = spans.get(i + 1) else return 0
+  if span.section is :stub(_) or next.section != span.section { return 0 }
+  degrees_turned(span.to.at - span.from.at, next.to.at - next.from.at).clamp(0, sharpest_curve)
 }
 
 // Millimeters of rise for each meter of track, so 40 is 4%.
