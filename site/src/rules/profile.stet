@@ -1,11 +1,12 @@
 // The height of the rails along a line. Nothing but `fit` can make a Profile, so no part of the
 // page can hold track that's too steep.
 import ./geometry { distance }
-import ./track { Curve, Gradient, Span, curve_at, reach }
+import ./track { Curve, Gradient, Span, allowances_of, curve_at, most_fall, most_rise, shortfall }
 
 // Span i runs from heights[i] to heights[i + 1].
 pub type Profile {
   pub readonly gradient: Gradient,
+  pub readonly is_eased: Bool,
   pub readonly spans: List<Span>,
   pub readonly heights: List<Int>,
 }
@@ -13,6 +14,12 @@ pub type Profile {
   // No track exceeds the posted gradient, uphill or down.
   claim every i in 0..@spans.size {
     (@heights[i + 1] - @heights[i]).abs() <= @gradient * @spans[i].length
+  }
+  // With easing, a span climbs by no more than its drag leaves of that gradient, if it leaves any.
+  claim if @is_eased {
+    every i in 0..@spans.size {
+      @heights[i + 1] - @heights[i] <= max(@gradient - curve_at(@spans, i), 0) * @spans[i].length
+    }
   }
   // A train that stands in a dead end can't roll away.
   claim every i in 0..@spans.size {
@@ -31,37 +38,44 @@ pub proof fn keeps_the_gradient_on_the_map(rails: Profile, i: Int) {
 
 // Lays rails from the height `start`, ending each span as near to its wish as the gradient lets it.
 // If there's a goal and enough track to get there, the rails end exactly at it.
-pub fn fit(spans: [Span], gradient: Gradient, start: Int, goal: Int?, wishes: [Int]) -> Profile {
+pub fn fit(
+  spans: [Span],
+  gradient: Gradient,
+  start: Int,
+  goal: Int?,
+  wishes: [Int],
+  is_eased: Bool = false,
+) -> Profile {
   require wishes.size == spans.size
-  claim result.gradient == gradient and identical(result.spans[..], spans)
+  claim result.gradient == gradient and result.is_eased == is_eased
+  claim identical(result.spans[..], spans)
   claim result.heights[0] == start
   claim if goal is some(top) {
-    (result.end_height() == top) == ((top - start).abs() <= reach(spans, gradient))
+    (result.end_height() == top)
+      == (shortfall(allowances_of(spans, gradient, is_eased), top - start) <= 0)
   }
 
+  allowances = allowances_of(spans, gradient, is_eased)
   var heights: List<Int> = [start]
-  var reach_left = reach(spans, gradient)
-  for i, span in spans {
-    invariant reach_left == reach(spans[i..], gradient)
-    invariant (heights[i] - start).abs() <= reach(spans, gradient) - reach_left
+  var rise_left = most_rise(allowances), fall_left = most_fall(allowances)
+  for i, allowance in allowances {
+    invariant rise_left == most_rise(allowances[i..]) and fall_left == most_fall(allowances[i..])
+    invariant heights[i] - start <= most_rise(allowances) - rise_left
+    invariant start - heights[i] <= most_fall(allowances) - fall_left
 
     // A goal that was within reach at the start stays within reach.
-    invariant if goal is some(top) and (top - start).abs() <= reach(spans, gradient) {
-      (top - heights[i]).abs() <= reach_left
+    invariant if goal is some(top) and shortfall(allowances, top - start) <= 0 {
+      -fall_left <= top - heights[i] <= rise_left
     }
 
-    allowance = span.allowance(gradient)
-    reach_left -= allowance
+    rise_left -= allowance.rise
+    fall_left -= allowance.fall
     var wish = wishes[i]
-    if goal is some(top) { wish = nearest_within(wish, top, reach_left) }
-    heights.push(nearest_within(wish, heights[i], allowance))
+    if goal is some(top) { wish = wish.clamp(top - rise_left, top + fall_left) }
+    heights.push(wish.clamp(heights[i] - allowance.fall, heights[i] + allowance.rise))
   }
 
-  Profile { gradient, spans, heights }
-}
-
-fn nearest_within(wish: Int, center: Int, radius: Int) -> Int {
-  max(center - radius, min(wish, center + radius))
+  Profile { gradient, is_eased, spans, heights }
 }
 
 pub fn Profile.end_height(self) -> Int { @heights[@spans.size] }

@@ -43,3 +43,18 @@ test "the ruling gradient is never below zero, and only a line with no track has
   blank = fit([], 40, 0, none, [])
   expect blank.ruling_span() is none and blank.ruling_gradient() == 0
 }
+
+test "eased rails climb by the gradient less their drag, and still fall by all of it" {
+  // These turn by 8, 40 and 52 degrees.
+  spans = spans_heading([0.0, 8.0, 48.0, 100.0])
+  (up, down) = (List.filled(4, 9000), List.filled(4, -9000))
+  expect fit(spans, 40, 0, none, up, is_eased: true).heights == [0, 320, 320, 320, 720]
+  expect fit(spans, 40, 0, none, down, is_eased: true).heights == [0, -400, -800, -1200, -1600]
+  expect fit(spans, 40, 0, none, up).heights == [0, 400, 800, 1200, 1600]
+}
+
+test "eased rails make their climb before a curve, if they couldn't make it afterward" {
+  spans = spans_heading([0.0, 0.0, 30.0])
+  expect fit(spans, 40, 0, 800, [0, 0, 0], is_eased: true).heights == [0, 300, 400, 800]
+  expect fit(spans, 40, 0, 901, [0, 0, 0], is_eased: true).end_height() == 900
+}

@@ -9,7 +9,7 @@ import ./mountains { Mountain }
 import ./plan { Plan }
 import ./profile { Profile }
 import ./stacking
-import ./track { Post, Span, length_in, reach }
+import ./track { Post, Span, allowances_of, length_in }
 import ./train
 
 pub type Verdict =
@@ -119,9 +119,10 @@ pub fn Survey.new(plan: Plan) -> Survey {
   mine_height = mountain.terrain().ground(mountain.mine())
 
   // Until the line can reach the mine, its rails just keep as near to the ground as they can.
-  shortfall = (mine_height - station_height).abs() - reach(spans, plan.gradient)
+  allowances = allowances_of(spans, plan.gradient, false)
+  shortfall = track.shortfall(allowances, mine_height - station_height)
   goal = if plan.is_joined and shortfall <= 0 { some(mine_height) } else { none }
-  wishes = balance.best_heights(spans, plan.gradient, goal)
+  wishes = balance.best_heights(spans, allowances, goal)
   rails = profile.fit(spans, plan.gradient, station_height, goal, wishes)
 
   wagons =

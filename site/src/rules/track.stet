@@ -58,14 +58,24 @@ pub fn curve_at(spans: [Span], i: Int) -> Curve {
 // Millimeters of rise for each meter of track, so 40 is 4%.
 pub type Gradient = Int where 20 <= it <= 60
 
-// The most that the rails may rise or fall along this span.
-pub fn Span.allowance(self, gradient: Gradient) -> Size {
-  if @section is :stub(_) { 0 } else { gradient * @length }
+// The most that the rails may rise along a span, and the most that they may fall.
+pub data Allowance { rise: Size, fall: Size }
+
+// Easing takes a span's drag off the gradient by which it may climb, but not by which it may fall.
+pub fn allowances_of(spans: [Span], gradient: Gradient, is_eased: Bool) -> List<Allowance> {
+  List.filled_by(spans.size, i => {
+    run = if spans[i].section is :stub(_) { 0 } else { Int(spans[i].length) }
+    drag = if is_eased { Int(curve_at(spans, i)) } else { 0 }
+    Allowance { rise: max(gradient - drag, 0) * run, fall: gradient * run }
+  })
 }
 
-// The most that the rails may rise or fall along all of these spans.
-pub fn reach(spans: [Span], gradient: Gradient) -> Int {
-  spans.sum(span => Int(span.allowance(gradient)))
+pub fn most_rise(allowances: [Allowance]) -> Int { allowances.sum(span => Int(span.rise)) }
+pub fn most_fall(allowances: [Allowance]) -> Int { allowances.sum(span => Int(span.fall)) }
+
+// By how much this change of height is out of reach. It's zero or less if the rails can make it.
+pub fn shortfall(allowances: [Allowance], change: Int) -> Int {
+  max(change - most_rise(allowances), -change - most_fall(allowances))
 }
 
 // How many meters of track these spans have in one section.
