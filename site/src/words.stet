@@ -38,10 +38,13 @@ pub fn advice(line: Survey) -> (Text, Text) {
       "The blue dots climb with little digging. Turn sharply back to make a zigzag.",
     )
     :unfinished => progress(line.mine_height - line.rails.end_height(), line.plan.gradient)
-    :too_short(lack) => (
-      "Refused: too short for the climb.",
-      "At {percent(line.plan.gradient)} it needs {meters(lack)} more. Add a zigzag, or drag one wider.",
-    )
+    :too_short(lack) => {
+      more = if line.plan.is_eased { "more straight track" } else { "more" }
+      (
+        "Refused: too short for the climb.",
+        "At {percent(line.plan.gradient)} it needs {meters(lack)} {more}. Add a zigzag, or drag one wider.",
+      )
+    }
     :collides(_) =>
       ("Refused: the line runs into itself.", "Drag the tracks apart at the red ring.")
     :kinked(_) =>

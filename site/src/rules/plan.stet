@@ -33,6 +33,8 @@ pub data Plan {
   pegs: List<Peg> = [],
   is_joined: Bool = false,
   gradient: Gradient = 40,
+  // Whether the gradient is eased on curves.
+  is_eased: Bool = false,
 } where refusal_of(mountain, pegs, is_joined) is none
 
 pub Plan is Json
@@ -70,11 +72,12 @@ pub type Change =
   | set_stub(peg: Int, length: StubLength)
   | set_joined(Bool)
   | set_gradient(Gradient)
+  | set_eased(Bool)
   | clear
 
 // Fails with a Refusal if the plan can't be changed in that way.
 pub fn Plan.after(self, change: Change) -> Plan {
-  var pegs = @pegs, is_joined = @is_joined, gradient = @gradient
+  var pegs = @pegs, is_joined = @is_joined, gradient = @gradient, is_eased = @is_eased
   match change {
     :insert(peg, at) => pegs.insert(peg, peg_near(at))
     :move(peg, to) => pegs[peg] = Peg { ..peg_near(to), stub: pegs[peg].stub }
@@ -82,9 +85,10 @@ pub fn Plan.after(self, change: Change) -> Plan {
     :set_stub(peg, length) => pegs[peg].stub = length
     :set_joined(joined) => is_joined = joined
     :set_gradient(posted) => gradient = posted
+    :set_eased(eased) => is_eased = eased
     :clear => (pegs, is_joined) = ([], false)
   }
 
   if refusal_of(@mountain, pegs, is_joined) is some(refusal) { fail refusal }
-  Plan { mountain: @mountain, pegs, is_joined, gradient }
+  Plan { mountain: @mountain, pegs, is_joined, gradient, is_eased }
 }

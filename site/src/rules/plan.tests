@@ -33,3 +33,17 @@ test "a plan that breaks those rules can't be read" {
   expect json.try_decode<Plan>(text.replace("400", "130").replace("450", "480")) is none
   expect json.try_decode<Plan>(text.replace(`"gradient":40`, `"gradient":90`)) is none
 }
+
+test "easing starts off, and lasts through every other change" {
+  expect not one_peg.is_eased
+  change = each(
+    Change.insert(1, point(600.0, 400.0)),
+    :move(0, point(500.0, 400.0)),
+    :remove(0),
+    :set_stub(0, 100),
+    :set_joined(true),
+    :set_gradient(50),
+    :clear,
+  )
+  expect one_peg.after(:set_eased(true)).after(change).is_eased
+}

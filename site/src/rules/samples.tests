@@ -3,6 +3,7 @@ import random
 import ./alignment { Alignment }
 import ./examples { example_for }
 import ./geometry { Point, heading, point }
+import ./link
 import ./mountains { Mountain }
 import ./plan { Peg, Plan }
 import ./track { Gradient, Post, Section, Span }
@@ -30,6 +31,14 @@ pub fn spans_heading(bearings: [F64], section: Section = :leg(1)) -> List<Span> 
 pub fn plan_through(places: [(Int, Int)], is_joined: Bool = false) -> Plan {
   Plan { mountain: :santa_rosa, pegs: places.map(((x, y)) => Peg { x, y }), is_joined }
 }
+
+pub fn plan_in(text: Str) -> Plan { link.decode(text) else panic("the link is damaged") }
+
+// These three are on Santa Rosa, and aren't eased. The first has two zigzags and gentle curves, the
+// second two horseshoes and no zigzag, and the third a curve of 52° beside a switch.
+pub const careful_line = "santa_rosa.45.joined.676-388-88.836-389-88.675-321-88.429-330-88.268-276-88.416-277-88.614-192-88"
+pub const horseshoe_line = "santa_rosa.45.joined.500-440-60.632-408-60.690-392-60.748-402-60.798-433-60.836-414-60.840-372-60.807-348-60.754-367-60.673-321-60.588-349-60.385-343-60.298-303-60.255-324-60.217-304-60.215-262-60.249-240-60.294-260-60.398-276-60.606-192-60"
+pub const hooked_line = "santa_rosa.60.joined.472-332-60.162-315-60.297-250-60.320-200-60"
 
 // A joined plan, with as many of the pegs as it allows.
 pub fn drawn(mountain: Mountain, pegs: [Peg], gradient: Gradient) -> Plan {

@@ -9,7 +9,7 @@ import ./mountains { Mountain }
 import ./plan { Plan }
 import ./profile { Profile }
 import ./stacking
-import ./track { Post, Span, allowances_of, length_in }
+import ./track { Post, Span, allowances_of, curve_at, length_in }
 import ./train
 
 pub type Verdict =
@@ -38,7 +38,15 @@ pub type Survey {
   pub readonly verdict: Verdict,
 }
   // With a Profile's own claims, this says that no track exceeds the gradient that the plan posts.
-  claim @rails.gradient == @plan.gradient
+  claim @rails.gradient == @plan.gradient and @rails.is_eased == @plan.is_eased
+  // With easing, no span's effort exceeds it either, unless its drag alone does, and then it
+  // doesn't climb.
+  claim if @plan.is_eased {
+    every i in 0..@rails.spans.size {
+      @rails.effort(i) <= @plan.gradient
+        or (@rails.curve(i) > @plan.gradient and @rails.heights[i + 1] <= @rails.heights[i])
+    }
+  }
   // The rails are one line that follows the plan, and they start on the ground at the station.
   claim follows(@plan, @rails.spans) and is_unbroken(@stubs, @rails.spans)
   claim @rails.heights[0] == @plan.mountain.terrain().ground(@plan.mountain.station())
@@ -54,7 +62,7 @@ pub type Survey {
   claim if @verdict is :accepted { kinks.has_no_kink(@rails.spans) }
   claim if @verdict is :accepted { stacking.has_no_stack(@rails, @stubs.size) }
   // Nor is one accepted if it was found to run into itself. Any other is refused only for a reason
-  // that it really has, and one that's too short is told the fewest meters of leg that would do.
+  // that it really has, and one that's too short is told the fewest straight meters that would do.
   claim is_fair(@verdict, @plan, @stubs, @rails, @mine_height)
   // The bill is for these very rails.
   claim is_price_of(@bill, @rails)
@@ -84,9 +92,10 @@ spec fn is_fair(
 ) -> Bool {
   is_clear = clearance.find_collision(rails.spans) is none
   is_stacked = not stacking.has_no_stack(rails, stubs.size)
-  most_rise =
+  most_rise = range_list(0, rails.spans.size).sum(i => rise_allowed(plan, rails.spans, i))
+  most_fall =
     rails.spans.sum(span => if span.section is :leg(_) { plan.gradient * span.length } else { 0 })
-  lack = (mine_height - rails.heights[0]).abs() - most_rise
+  lack = max(mine_height - rails.heights[0] - most_rise, rails.heights[0] - mine_height - most_fall)
   is_sound = is_clear and kinks.has_no_kink(rails.spans)
   match verdict {
     :collides(_) => not is_clear
@@ -99,6 +108,14 @@ spec fn is_fair(
     :stacked(_) => is_sound and plan.is_joined and lack <= 0 and is_stacked
     :accepted => is_sound and plan.is_joined and lack <= 0 and not is_stacked
   }
+}
+
+spec fn rise_allowed(plan: Plan, spans: [Span], i: Int) -> Int {
+  span = spans.get(i) else return 0
+  if span.section is :stub(_) { return 0 }
+  if not plan.is_eased { return plan.gradient * span.length }
+  drag = curve_at(spans, i)
+  if drag >= plan.gradient { 0 } else { (plan.gradient - drag) * span.length }
 }
 
 spec fn is_longest_train(wagons: Int, mountain: Mountain, stubs: [Stub], rails: Profile) -> Bool {
@@ -119,11 +136,11 @@ pub fn Survey.new(plan: Plan) -> Survey {
   mine_height = mountain.terrain().ground(mountain.mine())
 
   // Until the line can reach the mine, its rails just keep as near to the ground as they can.
-  allowances = allowances_of(spans, plan.gradient, false)
+  allowances = allowances_of(spans, plan.gradient, plan.is_eased)
   shortfall = track.shortfall(allowances, mine_height - station_height)
   goal = if plan.is_joined and shortfall <= 0 { some(mine_height) } else { none }
   wishes = balance.best_heights(spans, allowances, goal)
-  rails = profile.fit(spans, plan.gradient, station_height, goal, wishes)
+  rails = profile.fit(spans, plan.gradient, station_height, goal, wishes, is_eased: plan.is_eased)
 
   wagons =
     train.most_wagons(mountain.engine, stubs.map(stub => stub.length), rails.steepest_climb())

@@ -1,6 +1,8 @@
 import ./geometry { distance }
 import ./link
-import ./samples { FewPegs, drawn, plan_through, winding }
+import ./samples {
+  FewPegs, careful_line, drawn, hooked_line, horseshoe_line, plan_in, plan_through, winding,
+}
 import ./track { Gradient }
 
 const two_zigzags = [(850, 400), (170, 270)]
@@ -29,9 +31,10 @@ test "any line keeps the rules, as measured on the map" (
   mountain: Mountain,
   pegs: FewPegs,
   gradient: Gradient,
+  is_eased: Bool,
 ) {
   set_time_limit(120s)
-  survey = Survey(drawn(mountain, pegs, gradient))
+  survey = Survey(drawn(mountain, pegs, gradient).after(:set_eased(is_eased)))
   (spans, heights) = (survey.rails.spans, survey.rails.heights)
   expect spans[0].from.at == mountain.station() and spans.last()?.to.at == mountain.mine()
 
@@ -78,6 +81,68 @@ test "the tight curve beside a switch is no steeper than is posted" {
   expect_posted_gradient(survey)
 }
 
-test "no winding line is steeper than is posted" (seed: Int) {
-  expect_posted_gradient(Survey(winding(seed)))
+test "no winding line is steeper than is posted" (seed: Int, is_eased: Bool) {
+  expect_posted_gradient(Survey(winding(seed).after(:set_eased(is_eased))))
+}
+
+// Each span's curve, by a compass. This is the rule in its own words, and shares no code with it.
+fn plain_curves(spans: [Span]) -> List<Int> {
+  bearings = spans.map(span => {
+    (span.to.at.y - span.from.at.y).atan2(span.to.at.x - span.from.at.x).to_degrees()
+  })
+
+  var curves = List.filled(spans.size, 0)
+  for i in 1..spans.size {
+    if spans[i].section is :stub(_) or spans[i].section != spans[i - 1].section { continue }
+    swing = (bearings[i] - bearings[i - 1]).abs()
+    while curves[i - 1] < 60 and min(swing, 360.0 - swing) >= F64(curves[i - 1]) + 0.5 {
+      curves[i - 1] += 1
+    }
+  }
+
+  curves
+}
+
+fn plain_climb(rails: Profile, i: Int) -> Int {
+  meters = (distance(rails.spans[i].from.at, rails.spans[i].to.at) + 1e-7).to_int_clamped()
+  var climb = -100
+  while rails.heights[i + 1] - rails.heights[i] > climb * meters { climb += 1 }
+  climb
+}
+
+fn eased(plan: Plan) -> Survey { Survey(Plan { ..plan, is_eased: true }) }
+
+test "easing moves nothing on the map, and keeps each effort to the gradient or else doesn't climb" (
+  seed: Int,
+) {
+  plan = winding(seed)
+  rails = eased(plan).rails
+  expect rails.spans == Survey(plan).rails.spans
+  for i, curve in plain_curves(rails.spans) {
+    climb = plain_climb(rails, i)
+    expect if curve < plan.gradient { climb + curve <= plan.gradient } else { climb <= 0 }
+  }
+}
+
+test "a line costs what it did without easing, and with it rules at its posted gradient" {
+  (text, ruling, cost, eased_cost) = each(
+    (careful_line, 53, 57_154, 58_551),
+    (horseshoe_line, 63, 71_848, 91_859),
+    (hooked_line, 112, 515_758, 553_093),
+  )
+  plan = plan_in(text)
+  (plain, gentle) = (Survey(plan), eased(plan))
+  expect plain.verdict == :accepted and gentle.verdict == :accepted
+  expect (plain.rails.ruling_gradient(), plain.bill.total) == (ruling, cost)
+  expect gentle.rails.ruling_gradient() == plan.gradient and gentle.bill.total == eased_cost
+}
+
+test "easing makes a short line shorter still, and a curve sharper than the gradient doesn't climb" {
+  plan = plan_in(hooked_line).after(:set_gradient(45))
+  expect Survey(plan).verdict == :too_short(184) and eased(plan).verdict == :too_short(229)
+
+  rails = eased(plan).rails
+  hook = plain_curves(rails.spans).find(52) else panic("there's no such curve")
+  expect rails.heights[hook + 1] == rails.heights[hook]
+  expect rails.ruling_span() == hook and rails.ruling_gradient() == 52
 }
