@@ -1,6 +1,8 @@
 // What a person does on the map, in its own meters.
 import test_tabs { BrowserTab, css }
 
+pub const easing = "Ease the gradient on curves"
+
 pub fn click_map(tab: BrowserTab, x: F64, y: F64) {
   tab.point_at(css("#map"), x, y)
   tab.pointer_down()

@@ -1,6 +1,6 @@
 import random
 import test_tabs { BrowserTab, css, open_blank_tab, open_tab, wait }
-import ../acting { click_map, drag_map, draw_two_zigzags, hold_and_move }
+import ../acting { click_map, drag_map, draw_two_zigzags, easing, hold_and_move }
 import ../reading { figures, has_peg }
 
 with test_tabs
@@ -169,6 +169,30 @@ test "saved lines that can't be read are owned up to until a peg is set, and are
 }
 
 test "a first visit is told of no lost lines" { expect not open_tab("/").is_visible(lost_lines) }
+
+// The page wrote this before it had easing.
+const saved_before_easing = `{"plans":[{"mountain":"santa_rosa","pegs":[{"x":676,"y":388,"stub":88},{"x":836,"y":389,"stub":88},{"x":675,"y":321,"stub":88},{"x":429,"y":330,"stub":88},{"x":268,"y":276,"stub":88},{"x":416,"y":277,"stub":88},{"x":614,"y":192,"stub":88}],"is_joined":true,"gradient":45}]}`
+
+test "a line that was saved before there was easing opens with it off, and with its bill" {
+  tab = open_with_saved(saved_before_easing)
+  expect not tab.is_checked(easing) and not tab.is_visible(lost_lines)
+  expect tab.has_text(css(".advice"), "Accepted") and figures(tab, ".total") == [57_154]
+}
+
+test "easing belongs to one mountain's line, and outlasts Clear but not an example" {
+  tab = open_with_saved(saved_before_easing)
+  tab.click(easing)
+  for other in ["Infiernillo", "El Nevado"] {
+    tab.click(other)
+    expect not tab.is_checked(easing)
+  }
+
+  tab.click("Santa Rosa")
+  tab.click("Clear")
+  expect tab.is_checked(easing) and tab.count(css(".peg")) == 0
+  tab.click("Show an example")
+  expect not tab.is_checked(easing)
+}
 
 const one_peg = `{"plans":[{"mountain":"santa_rosa","pegs":[{"x":500,"y":450}]}]}`
 

@@ -1,5 +1,5 @@
 import test_tabs { BrowserTab, css, open_tab, wait }
-import ../acting { click_map, draw_two_zigzags }
+import ../acting { click_map, draw_two_zigzags, easing }
 import ../reading { headline, position }
 import ../rules/geometry { distance, point }
 
@@ -53,6 +53,19 @@ test "changing the line or the mountain takes the train off" {
   expect tab.count(css("#map .car")) == 1
   tab.click("El Nevado")
   expect tab.count(css("#map .engine")) == 0
+}
+
+test "so does easing, and the train then runs on the eased line" {
+  tab = ready_to_run()
+  tab.click("Run the train")
+  expect tab.count(css("#map .engine")) == 1
+  tab.click(easing)
+  expect tab.count(css("#map .engine")) == 0
+
+  tab.click("Run the train")
+  tab.click("Full steam")
+  wait(12s)
+  expect headline(tab) == "Vicuña reached the mine with 3 wagons."
 }
 
 test "no train runs on a line that's refused" {

@@ -1,6 +1,7 @@
 import test_tabs { css, open_tab }
-import ../acting { click_map }
+import ../acting { click_map, easing }
 import ../reading { figures, has_peg }
+import ../rules/samples { careful_line }
 
 with test_tabs
 
@@ -19,6 +20,21 @@ test "a friend who opens the link gets the same train and the same bill" {
   friend.click("Clear")
   friend.reload()
   expect friend.count(css(".peg")) == 0
+}
+
+test "an eased line opens to the same figures from its link, and after a reload" {
+  tab = open_tab("/?line={careful_line}")
+  tab.click(easing)
+  shown = tab.texts(css("aside section"))
+  tab.click("Share")
+  copied = tab.copied() else panic("nothing was copied")
+  (_, some(query)) = copied.cut('?') else panic("the link has no line")
+  expect query == "line={careful_line.replace(".45.", ".45e.")}"
+
+  friend = open_tab("/?{query}", browser: "phone")
+  expect friend.is_checked(easing) and friend.texts(css("aside section")) == shown
+  tab.reload()
+  expect tab.is_checked(easing) and tab.texts(css("aside section")) == shown
 }
 
 test "a link asks before it replaces someone's own line" {

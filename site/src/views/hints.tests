@@ -1,5 +1,5 @@
 import test_tabs { BrowserTab, css, open_tab }
-import ../acting { click_map }
+import ../acting { click_map, easing }
 import ../reading { figures, places_in }
 
 with test_tabs
@@ -14,6 +14,19 @@ test "the price that's quoted at the pointer is what a click there adds to the b
 
   click_map(tab, 170.0, 270.0)
   expect figures(tab, ".total") == [before + quoted] and tab.count(css(".quote")) == 0
+}
+
+test "the price of a curve follows the easing" {
+  tab = open_tab("/?line=santa_rosa.40.open.600-420-60")
+  tab.point_at(css("#map"), 700.0, 300.0)
+  uneased = figures(tab, ".quote")[0]
+  tab.click(easing)
+  before = figures(tab, ".total")[0]
+  tab.point_at(css("#map"), 700.0, 300.0)
+  quoted = figures(tab, ".quote")[0]
+
+  click_map(tab, 700.0, 300.0)
+  expect quoted > uneased and figures(tab, ".total") == [before + quoted]
 }
 
 test "the crosshair is quoted a price too" {

@@ -9,6 +9,6 @@ svg { width: 100%; height: 2.1rem; --iron: light-dark(#3b322c, #8d8178) }
   white-space: nowrap;
 }
 
-input { width: 100%; margin: 0 }
+.limit input { width: 100%; margin: 0 }
 .reading { font-variant-numeric: tabular-nums; text-align: end }
 .badge { justify-content: center; width: 100% }

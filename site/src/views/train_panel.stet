@@ -51,6 +51,10 @@ view GradientLimit(line: Survey) {
     max="60"
     on.slide={if Gradient.of(value) is some(gradient) { desk.try_out(:set_gradient(gradient)) }}
   />
+  <label>
+    <input type="checkbox" checked={line.plan.is_eased} on.change={desk.make(:set_eased(checked))}/>
+    "Ease the gradient on curves"
+  </label>
   if climb < line.plan.gradient {
     <small class="muted">"The steepest climb is only {words.percent(climb)}."</small>
   }

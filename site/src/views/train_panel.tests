@@ -1,5 +1,7 @@
 import test_tabs { css, open_tab }
-import ../acting { click_map, draw_two_zigzags }
+import ../acting { click_map, draw_two_zigzags, easing }
+import ../reading { figures }
+import ../rules/samples { careful_line, hooked_line }
 
 with test_tabs
 
@@ -74,4 +76,26 @@ test "the engine's pull goes by the steepest climb, if that's less than is poste
 
   // This runs downhill. On the level, 9,000 kg moves 1,800 tonnes, of which the engine is 60.
   expect tab.is_visible("The steepest climb is only 0.0%.") and tab.is_visible("pulls 87")
+}
+
+test "easing is one step of Undo, and the bill follows it" {
+  tab = open_tab("/?line={careful_line}")
+  expect not tab.is_checked(easing) and figures(tab, ".total") == [57_154]
+  tab.click(easing)
+  expect tab.is_checked(easing) and figures(tab, ".total") == [58_551]
+
+  tab.click("Undo")
+  expect not tab.is_checked(easing) and figures(tab, ".total") == [57_154]
+  tab.click("Redo")
+  expect tab.is_checked(easing)
+  tab.click(easing)
+  expect not tab.is_checked(easing) and figures(tab, ".total") == [57_154]
+}
+
+test "an eased line that's too short is told how much straight track it needs" {
+  tab = open_tab("/?line={hooked_line}")
+  tab.type("Posted gradient", "45")
+  expect tab.has_text(css(".advice"), "At 4.5% it needs 184 m more.")
+  tab.click(easing)
+  expect tab.has_text(css(".advice"), "At 4.5% it needs 229 m more straight track.")
 }
