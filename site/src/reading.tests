@@ -27,6 +27,9 @@ pub fn position(tab: BrowserTab, selector: Str) -> Point {
 
 pub fn headline(tab: BrowserTab) -> Text { tab.texts(css(".advice strong")).join("") }
 
+// What the train's panel says of the ruling gradient.
+pub fn ruling(tab: BrowserTab) -> List<Text> { tab.texts(css(".ruling > *")) }
+
 // The whole number that each match shows, whatever its commas and its unit.
 pub fn figures(tab: BrowserTab, selector: Str) -> List<Int> {
   tab.texts(css(selector)).map(text => numbers_in(text.replace(",", ""))[0].to_int_clamped())

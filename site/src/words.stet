@@ -14,7 +14,9 @@ pub fn dollars_more(change: Int) -> Text {
   if change < 0 { "−{dollars(-change)}" } else { "+{dollars(change)}" }
 }
 
-pub fn percent(gradient: Int) -> Text { "{gradient / 10}.{gradient % 10}%" }
+pub fn percent(gradient: Int) -> Text {
+  "{if gradient < 0 { "−" } else { "" }}{gradient.abs() / 10}.{gradient.abs() % 10}%"
+}
 
 pub fn consist(engine: Engine, wagons: Int) -> Text {
   load = if wagons == 0 { "alone" } else { "and {wagons.with_noun("wagon")}" }
@@ -96,7 +98,7 @@ pub fn arrival(line: Survey) -> (Text, Text) {
 }
 
 fn remedy(line: Survey) -> Str {
-  if wagons_pulled(line.plan.mountain.engine, line.rails.steepest_climb()) > line.wagons {
+  if wagons_pulled(line.plan.mountain.engine, line.rails.ruling_gradient()) > line.wagons {
     "Lengthen the shortest dead end."
   } else {
     "Post a gentler gradient."

@@ -2,7 +2,7 @@ import ./rules/samples { plan_through }
 import ./rules/track { Gradient }
 
 fn with_long_stubs(gradient: Gradient) -> Survey {
-  drawn = plan_through([(850, 400), (170, 270)], is_joined: true)
+  drawn = plan_through([(850, 400), (170, 270)], is_joined: true).after(:set_eased(true))
   Survey(drawn.after(:set_stub(0, 100)).after(:set_stub(1, 100)).after(:set_gradient(gradient)))
 }
 
@@ -21,3 +21,4 @@ test "the climb that's left is given as track at the posted gradient" {
 }
 
 expect dollars_more(-1200) == "−$1,200"
+expect [45, 0, -5, -45, 112].map(percent) == ["4.5%", "0.0%", "−0.5%", "−4.5%", "11.2%"]

@@ -40,7 +40,7 @@ fn expect_to_stand_in_each_dead_end(line: Survey) {
 }
 
 test "the whole train stands on the level in each dead end, even one with no room to spare" {
-  line = line_with_stubs(88, 150)
+  line = Survey(line_with_stubs(88, 150).plan.after(:set_eased(true)))
   expect line.wagons == 6 and line.plan.mountain.engine.length == 16
   expect_to_stand_in_each_dead_end(line)
 }

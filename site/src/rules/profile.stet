@@ -128,19 +128,3 @@ pub fn Profile.ruling_gradient(self) -> Int {
   ruling = @ruling_span() else return 0
   max(@effort(ruling), 0)
 }
-
-// The steepest climb on the way to the mine, rounded up to a whole millimeter a meter.
-pub fn Profile.steepest_climb(self) -> Int {
-  claim 0 <= result <= @gradient
-  claim every i in 0..@spans.size { @heights[i + 1] - @heights[i] <= result * @spans[i].length }
-  claim result == 0 or any i in 0..@spans.size {
-    @heights[i + 1] - @heights[i] > (result - 1) * @spans[i].length
-  }
-
-  var steepest = 0
-  for i, span in @spans {
-    steepest = max(steepest, (@heights[i + 1] - @heights[i]).ceil_div(span.length))
-  }
-
-  steepest
-}

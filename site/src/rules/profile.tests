@@ -19,9 +19,9 @@ test "a goal that's a millimeter out of reach is missed, and the gradient is kep
   expect fit(spans_over([0, 0, 0]), 40, 0, 801, [0, 0]).heights == [0, 400, 800]
 }
 
-test "the steepest climb is rounded up, and a descent doesn't count" {
-  expect fit(spans_over([0, 0, 0]), 40, 0, none, [251, -9000]).steepest_climb() == 26
-  expect fit([], 40, 0, none, []).steepest_climb() == 0
+test "on straight track, the steepest climb rules, and a descent doesn't count" {
+  expect fit(spans_over([0, 0, 0]), 40, 0, none, [251, -9000]).ruling_gradient() == 26
+  expect fit([], 40, 0, none, []).ruling_gradient() == 0
 }
 
 test "a span's effort is its climb, rounded up and negative downhill, plus its drag" {

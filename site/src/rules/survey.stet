@@ -80,6 +80,10 @@ pub type Survey {
         <= length_in(@rails.spans, span.section)
     }
   }
+  // Nor does it stall on any span, curves included.
+  claim every i in 0..@rails.spans.size {
+    train.can_pull(@plan.mountain.engine, @wagons, @rails.effort(i))
+  }
   // It's the longest train that fits them all and that the engine can pull up these very rails.
   claim is_longest_train(@wagons, @plan.mountain, @stubs, @rails)
 
@@ -121,8 +125,8 @@ spec fn rise_allowed(plan: Plan, spans: [Span], i: Int) -> Int {
 spec fn is_longest_train(wagons: Int, mountain: Mountain, stubs: [Stub], rails: Profile) -> Bool {
   lengths = stubs.map(stub => stub.length)
   wagons >= 0
-    and train.can_make_the_climb(mountain.engine, wagons, lengths, rails.steepest_climb())
-    and not train.can_make_the_climb(mountain.engine, wagons + 1, lengths, rails.steepest_climb())
+    and train.can_make_the_climb(mountain.engine, wagons, lengths, rails.ruling_gradient())
+    and not train.can_make_the_climb(mountain.engine, wagons + 1, lengths, rails.ruling_gradient())
 }
 
 pub fn Survey.new(plan: Plan) -> Survey {
@@ -143,7 +147,7 @@ pub fn Survey.new(plan: Plan) -> Survey {
   rails = profile.fit(spans, plan.gradient, station_height, goal, wishes, is_eased: plan.is_eased)
 
   wagons =
-    train.most_wagons(mountain.engine, stubs.map(stub => stub.length), rails.steepest_climb())
+    train.most_wagons(mountain.engine, stubs.map(stub => stub.length), rails.ruling_gradient())
   verdict = judge(plan, stubs, rails, shortfall)
   Survey { plan, stubs, rails, mine_height, bill: bill.price(rails), wagons, verdict }
 }

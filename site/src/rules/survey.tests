@@ -35,7 +35,7 @@ test "any line keeps the rules, as measured on the map" (
 ) {
   set_time_limit(120s)
   survey = Survey(drawn(mountain, pegs, gradient).after(:set_eased(is_eased)))
-  (spans, heights) = (survey.rails.spans, survey.rails.heights)
+  spans = survey.rails.spans
   expect spans[0].from.at == mountain.station() and spans.last()?.to.at == mountain.mine()
 
   var rooms = List<Int>()
@@ -45,22 +45,33 @@ test "any line keeps the rules, as measured on the map" (
     expect distance(stub.switch, level[level.size - 1].to.at).is_near(F64(rooms[i]), 1e-6)
   }
 
-  var climb = 0
-  for i, span in spans {
-    meters = (distance(span.from.at, span.to.at) + 1e-7).to_int_clamped()
-    while heights[i + 1] - heights[i] > climb * meters { climb += 1 }
-  }
+  expect_posted_gradient(survey)
+  for i in 0..spans.size { expect plain_climb(survey.rails, i) <= gradient }
+  expect_longest_train(survey, rooms)
+}
 
-  // Couple on wagons one at a time, until the next wouldn't fit or wouldn't move.
-  engine = mountain.engine
+// Couples on wagons one at a time, until the next wouldn't fit, or wouldn't move on the level or on
+// some span.
+fn expect_longest_train(survey: Survey, rooms: [Int]) {
+  curves = plain_curves(survey.rails.spans)
+  efforts = List.filled_by(curves.size, i => plain_climb(survey.rails, i) + curves[i])
+  engine = survey.plan.mountain.engine
   var next = 1
   while rooms.all(room => engine.length + 12 * next <= room)
-      and (engine.tonnes + 20 * next) * (5 + climb) <= engine.pull {
+      and (efforts + [0]).all(effort => (engine.tonnes + 20 * next) * (5 + effort) <= engine.pull) {
     next += 1
   }
 
-  expect_posted_gradient(survey)
-  expect climb <= gradient and survey.wagons == next - 1
+  expect survey.wagons == next - 1
+  expect survey.rails.ruling_span() == efforts.find(efforts.max() else 0)
+}
+
+test "a winding line takes the most wagons that can be pulled round every curve" (
+  seed: Int,
+  is_eased: Bool,
+) {
+  survey = Survey(winding(seed).after(:set_eased(is_eased)))
+  expect_longest_train(survey, survey.stubs.map(stub => Int(stub.length)))
 }
 
 // Measures straight from post to post, and takes no notice of the lengths that were recorded.

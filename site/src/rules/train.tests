@@ -27,9 +27,10 @@ test "each engine has its published figures, and takes the wagons that they allo
   (length, tonnes, pull) = published(engine)
   expect (engine.length, engine.tonnes, engine.pull) == (length, tonnes, pull)
 
-  for climb in 0..=60 {
-    wagons = most_wagons(engine, [], climb)
-    expect (tonnes + 20 * wagons) * (5 + climb) <= pull < (tonnes + 20 * (wagons + 1)) * (5 + climb)
+  for effort in 0..=120 {
+    wagons = most_wagons(engine, [], effort)
+    load = tonnes + 20 * wagons
+    expect wagons >= 0 and load * (5 + effort) <= pull < (load + 20) * (5 + effort)
   }
 
   for room in 30..=200 {

@@ -1,7 +1,7 @@
 import random
 import test_tabs { BrowserTab, css, open_blank_tab, open_tab, wait }
 import ../acting { click_map, drag_map, draw_two_zigzags, easing, hold_and_move }
-import ../reading { figures, has_peg }
+import ../reading { figures, has_peg, ruling }
 
 with test_tabs
 
@@ -177,6 +177,7 @@ test "a line that was saved before there was easing opens with it off, and with 
   tab = open_with_saved(saved_before_easing)
   expect not tab.is_checked(easing) and not tab.is_visible(lost_lines)
   expect tab.has_text(css(".advice"), "Accepted") and figures(tab, ".total") == [57_154]
+  expect ruling(tab)[0] == "Ruling gradient 5.3%" and tab.is_visible("Vicuña and 4 wagons, 64 m")
 }
 
 test "easing belongs to one mountain's line, and outlasts Clear but not an example" {

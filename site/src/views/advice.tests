@@ -52,7 +52,7 @@ test "it's still refused with 5.9 m between the rails, unless it's too short any
 test "tracks that are 3.7 m different in height where they part are accepted" {
   tab = open_tab("/?line=santa_rosa.60.joined.580-210-60.120-190-60")
   expect_acceptance(tab)
-  expect tab.is_visible("Vicuña and 3 wagons, 52 m") and figures(tab, ".total") == [658_376]
+  expect tab.is_visible("Vicuña and 2 wagons, 40 m") and figures(tab, ".total") == [658_376]
 }
 
 const hooked = "472-332-60.162-315-60.297-250-60"

@@ -1,5 +1,5 @@
 import test_tabs { css, open_tab, wait }
-import ../acting { click_map }
+import ../acting { click_map, easing }
 import ../reading { figures }
 
 with test_tabs
@@ -29,6 +29,8 @@ test "a careful line wins all three stars, which stay on its mountain's tab" {
   tab.type("Dead end 1", "88")
   expect tab.count(css(".met")) == 2
   tab.type("Dead end 2", "88")
+  expect tab.count(css(".met")) == 2
+  tab.click(easing)
   expect tab.count(css(".met")) == 3
 
   tab.click("Run the train")

@@ -12,3 +12,6 @@ svg { width: 100%; height: 2.1rem; --iron: light-dark(#3b322c, #8d8178) }
 .limit input { width: 100%; margin: 0 }
 .reading { font-variant-numeric: tabular-nums; text-align: end }
 .badge { justify-content: center; width: 100% }
+
+/* It never wraps, so that a change of figures can't move a slider under the pointer. */
+.ruling { display: grid; grid-template-columns: auto auto; justify-content: space-between; align-items: baseline; margin: 0; white-space: nowrap }

@@ -38,8 +38,9 @@ view TrainPicture(engine: Engine, wagons: Int) {
 
 view GradientLimit(line: Survey) {
   // Until there's some track, the posted gradient is the best guide to how steep it will be.
-  climb = if line.plan.is_blank() { Int(line.plan.gradient) } else { line.rails.steepest_climb() }
-  pulled = wagons_pulled(line.plan.mountain.engine, climb)
+  ruling = if line.plan.is_blank() { Int(line.plan.gradient) } else { line.rails.ruling_gradient() }
+  engine = line.plan.mountain.engine
+  pulled = wagons_pulled(engine, ruling)
 
   <Limit
     label="Posted gradient"
@@ -55,8 +56,13 @@ view GradientLimit(line: Survey) {
     <input type="checkbox" checked={line.plan.is_eased} on.change={desk.make(:set_eased(checked))}/>
     "Ease the gradient on curves"
   </label>
-  if climb < line.plan.gradient {
-    <small class="muted">"The steepest climb is only {words.percent(climb)}."</small>
+  if line.rails.ruling_span() is some(span) {
+    (climb, drag) = (line.rails.climb(span), line.rails.curve(span))
+    <p class="ruling">
+      <strong>"Ruling gradient {words.percent(ruling)}"</strong>
+      <small class="muted">"Climb {words.percent(climb)}, drag {words.percent(drag)}"</small>
+      <small class="muted">"{engine.title} pulls {pulled.with_noun("wagon")} there."</small>
+    </p>
   }
 }
 

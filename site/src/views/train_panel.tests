@@ -1,13 +1,14 @@
-import test_tabs { css, open_tab }
+import test_tabs { BrowserTab, css, open_tab, wait }
 import ../acting { click_map, draw_two_zigzags, easing }
-import ../reading { figures }
-import ../rules/samples { careful_line, hooked_line }
+import ../reading { figures, headline, ruling }
+import ../rules/samples { careful_line, hooked_line, horseshoe_line }
 
 with test_tabs
 
 test "the train grows with its shortest dead end, until the engine can pull no more" {
   tab = open_tab("/")
   expect tab.texts(css(".limit")) == ["Posted gradient 4.0% pulls 7"]
+  tab.click(easing)
   draw_two_zigzags(tab)
   expect tab.is_visible("Vicuña and 3 wagons, 52 m")
 
@@ -69,27 +70,70 @@ test "a slide that's interrupted puts its slider back" {
   expect tab.value(slider) == "40"
 }
 
-test "the engine's pull goes by the steepest climb, if that's less than is posted" {
+test "the engine's pull goes by the ruling gradient, if that's less than is posted" {
   tab = open_tab("/")
   tab.type("Posted gradient", "60")
   click_map(tab, 130.0, 530.0)
 
   // This runs downhill. On the level, 9,000 kg moves 1,800 tonnes, of which the engine is 60.
-  expect tab.is_visible("The steepest climb is only 0.0%.") and tab.is_visible("pulls 87")
+  expect ruling(tab)[0] == "Ruling gradient 0.0%" and tab.is_visible("pulls 87")
 }
 
-test "easing is one step of Undo, and the bill follows it" {
-  tab = open_tab("/?line={careful_line}")
+fn expect_careful_line_uneased(tab: BrowserTab) {
   expect not tab.is_checked(easing) and figures(tab, ".total") == [57_154]
+  expect ruling(tab)
+    == ["Ruling gradient 5.3%", "Climb 4.5%, drag 0.8%", "Vicuña pulls 4 wagons there."]
+  expect tab.is_visible("Vicuña and 4 wagons, 64 m") and tab.count(css(".met")) == 2
+}
+
+test "easing is one step of Undo, and the bill, the train and the stars follow it" {
+  tab = open_tab("/?line={careful_line}")
+  expect_careful_line_uneased(tab)
   tab.click(easing)
   expect tab.is_checked(easing) and figures(tab, ".total") == [58_551]
+  expect ruling(tab)
+    == ["Ruling gradient 4.5%", "Climb 4.5%, drag 0.0%", "Vicuña pulls 6 wagons there."]
+  expect tab.is_visible("Vicuña and 6 wagons, 88 m") and tab.count(css(".met")) == 3
 
   tab.click("Undo")
-  expect not tab.is_checked(easing) and figures(tab, ".total") == [57_154]
+  expect_careful_line_uneased(tab)
   tab.click("Redo")
   expect tab.is_checked(easing)
   tab.click(easing)
-  expect not tab.is_checked(easing) and figures(tab, ".total") == [57_154]
+  expect_careful_line_uneased(tab)
+}
+
+test "horseshoes cost a line its wagons, or else its budget" {
+  tab = open_tab("/?line={horseshoe_line}")
+  expect ruling(tab)
+    == ["Ruling gradient 6.3%", "Climb 4.5%, drag 1.8%", "Vicuña pulls 3 wagons there."]
+  expect tab.texts(css(".terms .muted")) == ["accepted", "3 of 6", "$18,152 left"]
+  tab.click(easing)
+  expect tab.texts(css(".terms .muted")) == ["accepted", "6 of 6", "$1,859 over"]
+}
+
+test "a line is accepted though its drag leaves the engine to run alone" {
+  tab = open_tab("/?line={hooked_line}")
+  tab.set_frame_rate(4)
+  expect ruling(tab)
+    == ["Ruling gradient 11.2%", "Climb 6.0%, drag 5.2%", "Vicuña pulls 0 wagons there."]
+  expect tab.is_visible("Vicuña alone, 16 m")
+
+  tab.click("Run the train")
+  tab.click("Full steam")
+  wait(10s)
+  expect headline(tab) == "Vicuña reached the mine with 0 wagons."
+  tab.click(easing)
+  expect tab.is_visible("Vicuña and 3 wagons, 52 m")
+}
+
+test "a blank map has no ruling gradient, and dead ends may allow less than a line's does" {
+  tab = open_tab("/")
+  expect ruling(tab) == []
+  draw_two_zigzags(tab)
+  expect ruling(tab)
+    == ["Ruling gradient 4.7%", "Climb 4.0%, drag 0.7%", "Vicuña pulls 5 wagons there."]
+  expect tab.is_visible("Vicuña and 3 wagons, 52 m")
 }
 
 test "an eased line that's too short is told how much straight track it needs" {
