@@ -98,11 +98,13 @@ pub fn arrival(line: Survey) -> (Text, Text) {
 }
 
 fn remedy(line: Survey) -> Str {
-  if wagons_pulled(line.plan.mountain.engine, line.rails.ruling_gradient()) > line.wagons {
-    "Lengthen the shortest dead end."
-  } else {
-    "Post a gentler gradient."
+  ruling = line.rails.ruling_gradient()
+  if wagons_pulled(line.plan.mountain.engine, ruling) > line.wagons {
+    return "Lengthen the shortest dead end."
   }
+
+  if ruling <= line.plan.gradient { return "Post a gentler gradient." }
+  if line.plan.is_eased { "Widen the marked curve." } else { "Ease the gradient on curves." }
 }
 
 // What the term asks for, and how the line stands against it.

@@ -123,6 +123,7 @@ test "a line is accepted though its drag leaves the engine to run alone" {
   tab.click("Full steam")
   wait(10s)
   expect headline(tab) == "Vicuña reached the mine with 0 wagons."
+  expect tab.is_visible("The mine wants 6 more. Ease the gradient on curves.")
   tab.click(easing)
   expect tab.is_visible("Vicuña and 3 wagons, 52 m")
 }
