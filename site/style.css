@@ -13,6 +13,7 @@
   --paper: #fffaf0;
   --livery: #b3301c;
   --level: #ffc93c;
+  --ruling: #d81b9a;
   --wagon: #d9954a;
 }
 

@@ -82,6 +82,9 @@ pub fn Profile.end_height(self) -> Int { @heights[@spans.size] }
 
 pub fn Profile.length(self) -> Int { @spans.sum(span => Int(span.length)) }
 
+// The length of all the track before a span.
+pub fn Profile.start_of(self, i: Int) -> Int { @spans[..i].sum(span => Int(span.length)) }
+
 // How far a span's rails are below the ground, on average. It's negative if they're above it.
 pub fn Profile.depth(self, i: Int) -> Int {
   (@spans[i].from.ground + @spans[i].to.ground - @heights[i] - @heights[i + 1]) / 2

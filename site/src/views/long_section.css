@@ -2,6 +2,8 @@
 
 .chart { display: block; width: 100%; height: 100%; overflow: visible }
 
+.ruling-mark { overflow: visible }
+
 line { stroke: var(--border) }
 circle { fill: var(--livery); stroke: var(--card); stroke-width: 1.5 }
 

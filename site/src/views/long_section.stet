@@ -3,8 +3,10 @@ import ../drawing/chart { Chart, chart_of }
 import ../drawing/stretches { Stretch, stretches_of }
 import ../drawing/svg
 import ../rules/geometry { point }
+import ../rules/profile { Profile }
 import ../rules/survey { Survey }
 import ../words
+import ./span_marks { RulingArrow }
 
 pub view LongSection(line: Survey) {
   live scales = chart_of(line)
@@ -30,8 +32,19 @@ pub view LongSection(line: Survey) {
       <text class="caption" x="6" y="6">"The line from the side"</text>
       <circle cx="100%" cy="{mine}%" r="4.5"/>
       <text class="goal" x="100%" y="{mine}%" dx="-8" dy="-6">"Mine"</text>
+      <Ruling rails={line.rails} scales={@scales}/>
     </svg>
   </div>
+}
+
+view Ruling(rails: Profile, scales: Chart) {
+  span = rails.ruling_span() else return
+  along = F64(rails.start_of(span)) + F64(rails.spans[span].length) / 2.0
+  altitude = F64(rails.heights[span] + rails.heights[span + 1]) / 2000.0
+
+  <svg class="ruling-mark" x="{scales.percent_across(along)}%" y="{scales.percent_down(altitude)}%">
+    <g transform="translate(0 5)"><RulingArrow/></g>
+  </svg>
 }
 
 view Axes(scales: Chart) {

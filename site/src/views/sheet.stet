@@ -10,6 +10,7 @@ import ./landmarks { Landmarks }
 import ./landscape { Landscape }
 import ./map_train { MapTrain }
 import ./railway { Railway }
+import ./span_marks { RulingMark }
 
 live cursor: Literal = match pointer.aim {
   some((:peg(_) | :buffer(_) | :track(_), _)) => "grab"
@@ -46,6 +47,7 @@ pub view MapSheet() {
       <Guides line={desk.line}/>
       <Railway line={desk.line} selected={desk.selected}/>
       <Landmarks mountain={desk.mountain}/>
+      <RulingMark rails={desk.line.rails}/>
       if keyboard.crosshair is some(at) { <Crosshair at={at}/> }
       if ride.snapshot is some(now) { <MapTrain now={now} engine={desk.mountain.engine}/> }
       if (pointer.aim else keyboard.aim) is some((:ground, at)) and not desk.current.is_joined {

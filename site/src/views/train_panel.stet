@@ -6,6 +6,7 @@ import ../rules/train { Engine, train_length, wagon_length, wagons_pulled, wagon
 import ../state/desk
 import ../words
 import ./rolling_stock { Locomotive, Wagon }
+import ./span_marks { RulingArrow }
 
 pub view TrainPanel(line: Survey) {
   engine = line.plan.mountain.engine
@@ -59,7 +60,10 @@ view GradientLimit(line: Survey) {
   if line.rails.ruling_span() is some(span) {
     (climb, drag) = (line.rails.climb(span), line.rails.curve(span))
     <p class="ruling">
-      <strong>"Ruling gradient {words.percent(ruling)}"</strong>
+      <strong>
+        <svg viewBox="-8 -21 16 15" aria-hidden="true"><RulingArrow/></svg>
+        "Ruling gradient {words.percent(ruling)}"
+      </strong>
       <small class="muted">"Climb {words.percent(climb)}, drag {words.percent(drag)}"</small>
       <small class="muted">"{engine.title} pulls {pulled.with_noun("wagon")} there."</small>
     </p>
