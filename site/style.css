@@ -14,6 +14,7 @@
   --livery: #b3301c;
   --level: #ffc93c;
   --ruling: #d81b9a;
+  --probe: #1f66e5;
   --wagon: #d9954a;
 }
 

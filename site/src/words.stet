@@ -1,5 +1,6 @@
 // How the page words its figures and its advice.
 import ./rules/plan { Refusal, least_gap, most_pegs }
+import ./rules/profile { Profile }
 import ./rules/survey { Survey, Term }
 import ./rules/train { Engine, train_length, wagons_pulled }
 
@@ -21,6 +22,12 @@ pub fn percent(gradient: Int) -> Text {
 pub fn consist(engine: Engine, wagons: Int) -> Text {
   load = if wagons == 0 { "alone" } else { "and {wagons.with_noun("wagon")}" }
   "{engine.title} {load}, {meters(train_length(engine, wagons))}"
+}
+
+pub fn span_reading(rails: Profile, i: Int) -> Text {
+  climb = if rails.climb(i) == 0 { "level" } else { "climb {percent(rails.climb(i))}" }
+  curve = if rails.curve(i) == 0 { "no curve" } else { "curve {rails.curve(i)}°" }
+  "{rails.spans[i].section.title()}: {climb}, {curve}, effort {percent(rails.effort(i))}"
 }
 
 pub fn refusal(reason: Refusal) -> Text {

@@ -85,6 +85,17 @@ pub fn Profile.length(self) -> Int { @spans.sum(span => Int(span.length)) }
 // The length of all the track before a span.
 pub fn Profile.start_of(self, i: Int) -> Int { @spans[..i].sum(span => Int(span.length)) }
 
+// The span that this many meters of track lead into, if the line is that long.
+pub fn Profile.span_at(self, along: Size) -> Int? {
+  var end = 0
+  for i, span in @spans {
+    end += span.length
+    if along < end { return i }
+  }
+
+  none
+}
+
 // How far a span's rails are below the ground, on average. It's negative if they're above it.
 pub fn Profile.depth(self, i: Int) -> Int {
   (@spans[i].from.ground + @spans[i].to.ground - @heights[i] - @heights[i + 1]) / 2

@@ -58,3 +58,9 @@ test "eased rails make their climb before a curve, if they couldn't make it afte
   expect fit(spans, 40, 0, 800, [0, 0, 0], is_eased: true).heights == [0, 300, 400, 800]
   expect fit(spans, 40, 0, 901, [0, 0, 0], is_eased: true).end_height() == 900
 }
+
+test "each meter of track is in one span" {
+  rails = fit(spans_over([0, 0, 0]), 40, 0, none, [0, 0])
+  expect [0, 9, 10, 19, 20].map(along => rails.span_at(along) else -1) == [0, 0, 1, 1, -1]
+  expect rails.start_of(0) == 0 and rails.start_of(1) == 10
+}

@@ -5,18 +5,32 @@ import ../drawing/svg
 import ../rules/geometry { point }
 import ../rules/profile { Profile }
 import ../rules/survey { Survey }
+import ../state/probe
 import ../words
 import ./span_marks { RulingArrow }
 
 pub view LongSection(line: Survey) {
   live scales = chart_of(line)
   live pieces = stretches_of(line.rails)
+  live reading = probe.span.map(i => words.span_reading(line.rails, i))
 
   <div class="long-section">
     <svg
       class="chart"
-      role="img"
+      role="slider"
       aria-label="The heights of the rails and the ground along the line"
+      aria-valuemin="0"
+      aria-valuemax={line.rails.length()}
+      aria-valuenow={line.rails.start_of(probe.span else 0)}
+      aria-valuetext={@reading else "No span is chosen"}
+      tabindex="0"
+      on.focus={probe.take_focus()}
+      on.blur={probe.let_go()}
+      on.keydown={probe.press(event)}
+      on.pointerdown={probe.follow(event)}
+      on.pointermove={probe.follow(event)}
+      on.pointerleave={probe.leave(event)}
+      on.pointercancel={probe.let_go()}
     >
       <Axes scales={@scales}/>
       // In here, x is meters along the track and y is minus the altitude.
@@ -29,17 +43,29 @@ pub view LongSection(line: Survey) {
         <StillToClimb line={line} scales={@scales}/>
       </svg>
       mine = @scales.percent_down(F64(line.mine_height) / 1000.0)
-      <text class="caption" x="6" y="6">"The line from the side"</text>
+      // The readout needs the room that the captions take.
+      if probe.span is some(i) {
+        across = @scales.percent_across(middle_of(line.rails, i))
+        <line class="probe" x1="{across}%" x2="{across}%" y2="100%"/>
+      } else {
+        <text class="caption" x="6" y="6">"The line from the side"</text>
+        <text class="goal" x="100%" y="{mine}%" dx="-8" dy="-6">"Mine"</text>
+      }
       <circle cx="100%" cy="{mine}%" r="4.5"/>
-      <text class="goal" x="100%" y="{mine}%" dx="-8" dy="-6">"Mine"</text>
       <Ruling rails={line.rails} scales={@scales}/>
     </svg>
+    if @reading is some(reading) { <p class="readout">{reading}</p> }
   </div>
+}
+
+// In meters along the track.
+fn middle_of(rails: Profile, span: Int) -> F64 {
+  F64(rails.start_of(span)) + F64(rails.spans[span].length) / 2.0
 }
 
 view Ruling(rails: Profile, scales: Chart) {
   span = rails.ruling_span() else return
-  along = F64(rails.start_of(span)) + F64(rails.spans[span].length) / 2.0
+  along = middle_of(rails, span)
   altitude = F64(rails.heights[span] + rails.heights[span + 1]) / 2000.0
 
   <svg class="ruling-mark" x="{scales.percent_across(along)}%" y="{scales.percent_down(altitude)}%">

@@ -4,13 +4,14 @@ import ../state/camera
 import ../state/desk
 import ../state/keyboard
 import ../state/pointer
+import ../state/probe
 import ../state/ride
 import ./hints { Crosshair, Guides, NextStretch }
 import ./landmarks { Landmarks }
 import ./landscape { Landscape }
 import ./map_train { MapTrain }
 import ./railway { Railway }
-import ./span_marks { RulingMark }
+import ./span_marks { ProbeMark, RulingMark }
 
 live cursor: Literal = match pointer.aim {
   some((:peg(_) | :buffer(_) | :track(_), _)) => "grab"
@@ -48,6 +49,7 @@ pub view MapSheet() {
       <Railway line={desk.line} selected={desk.selected}/>
       <Landmarks mountain={desk.mountain}/>
       <RulingMark rails={desk.line.rails}/>
+      if probe.span is some(i) { <ProbeMark span={desk.line.rails.spans[i]}/> }
       if keyboard.crosshair is some(at) { <Crosshair at={at}/> }
       if ride.snapshot is some(now) { <MapTrain now={now} engine={desk.mountain.engine}/> }
       if (pointer.aim else keyboard.aim) is some((:ground, at)) and not desk.current.is_joined {

@@ -1,12 +1,14 @@
 path { pointer-events: none }
 
-/* The track and its pegs show through. */
-.span { opacity: 0.5 }
-
 .arrow { fill: var(--ruling); stroke: var(--paper); stroke-width: 1.5; stroke-linejoin: round }
-.ruling-mark .span { stroke: var(--ruling); stroke-width: 14 }
+
+/* The track and its pegs show through. */
+.span { stroke: var(--ruling); stroke-width: 14; opacity: 0.5 }
+
+.probe-mark .arrow { fill: var(--probe) }
+.probe-mark .span { stroke: var(--probe) }
 
 @media (max-width: 46rem) {
-  .ruling-mark .span { stroke-width: 22 }
-  .ruling-mark .arrow { scale: 2 }
+  .span { stroke-width: 22 }
+  .span + g .arrow { scale: 2 }
 }
