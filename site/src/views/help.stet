@@ -3,6 +3,7 @@ import widgets/shortcuts
 import ../rules/alignment { sharpest_turn }
 import ../rules/earthworks { deepest_cutting, highest_embankment }
 import ../rules/stacking { highest_step, shared_bed }
+import ../rules/track { longest_span, sharpest_curve }
 import ../rules/train { Engine, wagon_length, wagon_tonnes }
 import ../state/keyboard
 import ../words
@@ -34,9 +35,26 @@ pub view Help(engine: Engine, on.close) {
       "{engine.title} is {engine.length} m long, and each wagon adds {wagon_length} m and "
       "{wagon_tonnes} tonnes. A steeper line is shorter, but the engine pulls fewer wagons up it."
     </Topic>
+    <Topic title="Mind the curves.">
+      "Track is laid in spans of about {longest_span} m. A span's curve is its turn into the next "
+      "one of its leg, to the nearest degree and {sharpest_curve}° at most, so dead ends and each "
+      "leg's last span have none. Each degree drags like 0.1% more climb. A span's effort is its "
+      "climb, rounded up to 0.1% and negative downhill, plus that drag. The greatest effort is the "
+      "ruling gradient, which is never below zero. The engine takes only what it can pull there, "
+      "even if that's no wagons at all. A pink arrow marks the first span where it works that hard."
+    </Topic>
+    <Topic title="Ease the gradient on curves,">
+      "and a span may climb only by the posted gradient less its drag, or not at all if that leaves "
+      "nothing. It may still fall by the whole gradient. Nothing moves on the map, but the line may "
+      "cost more, or become too short. Easing is saved and shared with each mountain's line."
+    </Topic>
+    <Topic title="Point at the side chart">
+      "to find a span on the map, and read its section, climb, curve and effort."
+    </Topic>
     <Topic title="Without a pointer,">
       "go to the map and move its crosshair with the arrow keys, holding Shift for long strides. "
-      "Enter clicks there. While a peg is selected, the arrows move the peg."
+      "Enter clicks there. While a peg is selected, the arrows move the peg. On the side chart, "
+      "Left and Right go from span to span, and Home and End to the ends of the line."
     </Topic>
     <shortcuts.Sheet commands={keyboard.commands}/>
     <footer><button class="primary" on.click={on.close()}>"Back to the map"</button></footer>
