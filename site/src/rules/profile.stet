@@ -1,7 +1,7 @@
 // The height of the rails along a line. Nothing but `fit` can make a Profile, so no part of the
 // page can hold track that's too steep.
 import ./geometry { distance }
-import ./track { Curve, Gradient, Span, allowances_of, curve_at, most_fall, most_rise, shortfall }
+import ./track { Curve, Gradient, Span, allowances_of, curve_at, fall_of, is_in_reach, rise_of }
 
 // Span i runs from heights[i] to heights[i + 1].
 pub type Profile {
@@ -52,19 +52,20 @@ pub fn fit(
   claim result.heights[0] == start
   claim if goal is some(top) {
     (result.end_height() == top)
-      == (shortfall(allowances_of(spans, gradient, is_eased), top - start) <= 0)
+      == is_in_reach(allowances_of(spans, gradient, is_eased), top - start)
   }
 
   allowances = allowances_of(spans, gradient, is_eased)
   var heights: List<Int> = [start]
-  var rise_left = most_rise(allowances), fall_left = most_fall(allowances)
+  var rise_left = allowances.sum(rise_of), fall_left = allowances.sum(fall_of)
   for i, allowance in allowances {
-    invariant rise_left == most_rise(allowances[i..]) and fall_left == most_fall(allowances[i..])
-    invariant heights[i] - start <= most_rise(allowances) - rise_left
-    invariant start - heights[i] <= most_fall(allowances) - fall_left
+    invariant rise_left == allowances[i..].sum(rise_of)
+      and fall_left == allowances[i..].sum(fall_of)
+    invariant heights[i] - start <= allowances.sum(rise_of) - rise_left
+    invariant start - heights[i] <= allowances.sum(fall_of) - fall_left
 
     // A goal that was within reach at the start stays within reach.
-    invariant if goal is some(top) and shortfall(allowances, top - start) <= 0 {
+    invariant if goal is some(top) and is_in_reach(allowances, top - start) {
       -fall_left <= top - heights[i] <= rise_left
     }
 
@@ -112,7 +113,13 @@ pub fn Profile.climb(self, i: Int) -> Int {
 pub fn Profile.curve(self, i: Int) -> Curve { curve_at(@spans, i) }
 
 // How hard the engine works on a span, as the climb that would be as hard on straight track.
-pub fn Profile.effort(self, i: Int) -> Int { @climb(i) + @curve(i) }
+pub fn Profile.effort(self, i: Int) -> Int {
+  spec rise = @heights[i + 1] - @heights[i]
+  spec drag = curve_at(@spans, i)
+  claim (result - drag - 1) * @spans[i].length < rise <= (result - drag) * @spans[i].length
+
+  @climb(i) + @curve(i)
+}
 
 // The span on which the engine works hardest. Of several that tie, it's the first from the station.
 pub fn Profile.ruling_span(self) -> Int? {
@@ -126,6 +133,10 @@ pub fn Profile.ruling_span(self) -> Int? {
   if @spans.is_empty() { return none }
   var ruling = 0, greatest = @effort(0)
   for i in 1..@spans.size {
+    invariant 0 <= ruling < i and greatest == @effort(ruling)
+    invariant every k in 0..i { @effort(k) <= greatest }
+    invariant every k in 0..ruling { @effort(k) < greatest }
+
     effort = @effort(i)
     if effort > greatest { (ruling, greatest) = (i, effort) }
   }

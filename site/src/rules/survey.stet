@@ -9,7 +9,7 @@ import ./mountains { Mountain }
 import ./plan { Plan }
 import ./profile { Profile }
 import ./stacking
-import ./track { Post, Span, allowances_of, curve_at, length_in }
+import ./track { Post, Span, allowances_of, length_in, most_fall, most_rise }
 import ./train
 
 pub type Verdict =
@@ -96,10 +96,11 @@ spec fn is_fair(
 ) -> Bool {
   is_clear = clearance.find_collision(rails.spans) is none
   is_stacked = not stacking.has_no_stack(rails, stubs.size)
-  most_rise = range_list(0, rails.spans.size).sum(i => rise_allowed(plan, rails.spans, i))
-  most_fall =
-    rails.spans.sum(span => if span.section is :leg(_) { plan.gradient * span.length } else { 0 })
-  lack = max(mine_height - rails.heights[0] - most_rise, rails.heights[0] - mine_height - most_fall)
+  rise = mine_height - rails.heights[0]
+  lack = max(
+    rise - most_rise(rails.spans, plan.gradient, plan.is_eased),
+    -rise - most_fall(rails.spans, plan.gradient),
+  )
   is_sound = is_clear and kinks.has_no_kink(rails.spans)
   match verdict {
     :collides(_) => not is_clear
@@ -112,14 +113,6 @@ spec fn is_fair(
     :stacked(_) => is_sound and plan.is_joined and lack <= 0 and is_stacked
     :accepted => is_sound and plan.is_joined and lack <= 0 and not is_stacked
   }
-}
-
-spec fn rise_allowed(plan: Plan, spans: [Span], i: Int) -> Int {
-  span = spans.get(i) else return 0
-  if span.section is :stub(_) { return 0 }
-  if not plan.is_eased { return plan.gradient * span.length }
-  drag = curve_at(spans, i)
-  if drag >= plan.gradient { 0 } else { (plan.gradient - drag) * span.length }
 }
 
 spec fn is_longest_train(wagons: Int, mountain: Mountain, stubs: [Stub], rails: Profile) -> Bool {

@@ -63,6 +63,9 @@ pub data Allowance { rise: Size, fall: Size }
 
 // Easing takes a span's drag off the gradient by which it may climb, but not by which it may fall.
 pub fn allowances_of(spans: [Span], gradient: Gradient, is_eased: Bool) -> List<Allowance> {
+  claim result.sum(rise_of) == most_rise(spans, gradient, is_eased)
+  claim result.sum(fall_of) == most_fall(spans, gradient)
+
   List.filled_by(spans.size, i => {
     run = if spans[i].section is :stub(_) { 0 } else { Int(spans[i].length) }
     drag = if is_eased { Int(curve_at(spans, i)) } else { 0 }
@@ -70,12 +73,36 @@ pub fn allowances_of(spans: [Span], gradient: Gradient, is_eased: Bool) -> List<
   })
 }
 
-pub fn most_rise(allowances: [Allowance]) -> Int { allowances.sum(span => Int(span.rise)) }
-pub fn most_fall(allowances: [Allowance]) -> Int { allowances.sum(span => Int(span.fall)) }
+// The most that the rails may rise along all of these spans. It's worded apart from the code, so
+// that a slip in either is noticed.
+pub spec fn most_rise(spans: [Span], gradient: Gradient, is_eased: Bool) -> Int {
+  range_list(0, spans.size).sum(i => most_rise_along(spans, i, gradient, is_eased))
+}
+
+spec fn most_rise_along(spans: [Span], i: Int, gradient: Gradient, is_eased: Bool) -> Int {
+  span = spans.get(i) else return 0
+  if span.section is :stub(_) { return 0 }
+  if not is_eased { return gradient * span.length }
+  drag = curve_at(spans, i)
+  if drag >= gradient { 0 } else { (gradient - drag) * span.length }
+}
+
+pub spec fn most_fall(spans: [Span], gradient: Gradient) -> Int {
+  spans.sum(span => if span.section is :leg(_) { gradient * span.length } else { 0 })
+}
+
+pub fn rise_of(allowance: Allowance) -> Int { allowance.rise }
+pub fn fall_of(allowance: Allowance) -> Int { allowance.fall }
+
+pub spec fn is_in_reach(allowances: [Allowance], change: Int) -> Bool {
+  -allowances.sum(fall_of) <= change <= allowances.sum(rise_of)
+}
 
 // By how much this change of height is out of reach. It's zero or less if the rails can make it.
 pub fn shortfall(allowances: [Allowance], change: Int) -> Int {
-  max(change - most_rise(allowances), -change - most_fall(allowances))
+  claim (result <= 0) == is_in_reach(allowances, change)
+
+  max(change - allowances.sum(rise_of), -change - allowances.sum(fall_of))
 }
 
 // How many meters of track these spans have in one section.
