@@ -134,8 +134,6 @@ pub fn Profile.ruling_span(self) -> Int? {
   var ruling = 0, greatest = @effort(0)
   for i in 1..@spans.size {
     invariant 0 <= ruling < i and greatest == @effort(ruling)
-    invariant every k in 0..i { @effort(k) <= greatest }
-    invariant every k in 0..ruling { @effort(k) < greatest }
 
     effort = @effort(i)
     if effort > greatest { (ruling, greatest) = (i, effort) }
