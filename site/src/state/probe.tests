@@ -1,5 +1,5 @@
 import test_tabs { BrowserTab, css, open_tab }
-import ../acting { click_map }
+import ../acting { click_map, easing }
 import ../reading { places_in }
 import ../rules/geometry { point }
 import ../rules/samples { careful_line }
@@ -123,4 +123,12 @@ test "there's nothing to read where there's no track" {
   expect tab.has_text(css(".readout"), "Leg 1")
   tab.point_at(css(".chart"), 600.0, 60.0)
   expect_no_reading(tab)
+}
+
+test "once the line is eased, the same span climbs by just what its drag leaves" {
+  tab = open_careful_line()
+  tab.click(easing)
+  tab.point_at(css(".chart"), pixel_at(tab, 808.0), 60.0)
+  expect_reading(tab, "Leg 2: climb 3.7%, curve 8°, effort 4.5%")
+  expect places_in(tab, ".probe-mark .span")[0] == point(836.0, 389.0)
 }
