@@ -97,8 +97,8 @@ The brief left these open:
 - The **ruling span** has that greatest effort, and is the first from the station if several tie.
   Every line that has track has one, even if it's downhill all the way.
 - On the side chart, the keyboard starts at the ruling span. Left and Right go one span, or ten with
-  Shift, and Home and End go to the line's ends. A finger's span stays marked when it's lifted, until
-  the line changes or the train sets out. A zoomed map doesn't move to show it.
+  Shift, and Home and End go to the line's ends. A finger's span stays marked when it's lifted.
+  Changing the line or running the train lets go of it. A zoomed map doesn't move to show it.
 - With **easing** on, a span may climb only by the posted gradient less its drag, and not at all if
   its drag reaches the posted gradient. Any span of a leg may still fall by the whole posted
   gradient. Nothing moves on the map, but the rails are fitted within these limits, so a line may
