@@ -21,6 +21,7 @@ It's written in Stet, whose pages are experimental. It has only been tried in Ch
   side chart marks where it works hardest.
 - **Point at the side chart,** by mouse, touch or the arrow keys, to find a span on the map and read
   its section, climb, curve and effort. That never changes the line.
+- **Balance cut and fill.** The cuttings' spoil builds the embankments, and any more earth is bought.
 - **Run the train.** Each of the three mountains gives a star for reaching the mine, one for
   bringing enough wagons, and one for keeping to the budget.
 
@@ -85,6 +86,22 @@ The brief left these open:
 - A refused line stays on the map to be mended, but no train runs on it and it earns no star. Saved
   lines and links are judged afresh whenever they're opened.
 
+### Spoil and bought earth
+
+- **Embankments** cost $1 a cubic meter to build, and **bought earth** costs $1 a cubic meter more.
+  A line buys its cubic meters of embankment less its cubic meters of cutting, or none if the
+  cuttings give enough.
+- Spoil is carried free, in either direction, to anywhere on the line. Tunnels give none, and
+  viaducts need none. What's left over is dumped, and neither costs nor earns anything.
+- By work, the bill always has a row for bought earth, under the embankments. It isn't drawn on the
+  map or the side chart, so it has no color.
+- Earth is bought for the line as a whole, and not for any one leg or dead end. So by section, it has
+  a row of its own after theirs, if any is bought, and the rows still add up to the total.
+- Unfinished and refused lines are priced in the same way. The price that's quoted for the next
+  stretch is the change in the whole bill, so it allows for the bought earth that its spoil replaces.
+- Saved lines and links are priced afresh whenever they're opened. None costs more than it did when
+  every embankment was $2 a cubic meter, and some gain a star.
+
 ### Curves and easing
 
 - A span's **curve** is the angle on the map between it and the next span of the same leg, left or
@@ -106,7 +123,7 @@ The brief left these open:
 - Easing belongs to each mountain's line, and starts off. Changing it is one step of Undo, and takes
   a running train off. Clear keeps it. An example comes with its own gradient, and with easing off.
 - It's saved, and an eased line's link has an `e` after its gradient, as in `santa_rosa.45e.joined…`.
-  Older links and saved lines open with easing off, and with the verdict and bill that they had.
+  Older links and saved lines open with easing off, and with the rails and verdict that they had.
 - If the mine is left short of wagons, and the dead ends would fit all that the engine pulls, the
   advice on arrival names the engine's remedy. If the ruling gradient exceeds the posted one, that's
   easing, or widening the marked curve if easing is on. Otherwise it's a gentler gradient.
