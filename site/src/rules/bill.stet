@@ -5,53 +5,74 @@ import ./track { Section }
 
 pub data Item { quantity: Int = 0, cost: Int = 0 }
 
+// What a cost is put down to, when the bill is itemized by section. Spoil goes anywhere on the
+// line, so no one section is to blame for the earth that's bought.
+pub type Account = section(Section) | bought_earth
+
+pub fn Account.title(self) -> Text {
+  match self {
+    :section(section) => section.title()
+    :bought_earth => Work.bought_earth.title
+  }
+}
+
 pub type Bill {
   pub readonly items: Map<Work, Item> = Map(),
-  pub readonly sections: Map<Section, Int> = Map(),
+  pub readonly accounts: Map<Account, Int> = Map(),
   pub readonly total: Int = 0,
 }
   // Either way of itemizing adds up to the bill, to the dollar.
   claim @total == @items.values().sum(item => item.cost)
-  claim @total == @sections.values().sum()
+  claim @total == @accounts.values().sum()
   // Anyone can check an item from its quantity and its rate, and none is a refund.
   claim every work, item in @items { item.cost == item.quantity * work.rate and item.cost >= 0 }
 
 spec fn Bill.quantity_of(self, work: Work) -> Int { @items.get(work)?.quantity else 0 }
-spec fn Bill.cost_of(self, section: Section) -> Int { @sections.get(section) else 0 }
+spec fn Bill.cost_of(self, account: Account) -> Int { @accounts.get(account) else 0 }
 
-fn Bill.charge(edit self, section: Section, job: Job) {
+pub fn Bill.item(self, work: Work) -> Item { @items.get(work) else Item {} }
+
+fn Bill.charge(edit self, account: Account, job: Job) {
   claim @total == old @total + job.cost()
   claim every work: Work {
     @quantity_of(work)
       == (old self).quantity_of(work) + if work == job.work { Int(job.quantity) } else { 0 }
   }
 
-  claim every other: Section {
-    @cost_of(other) == (old self).cost_of(other) + if other == section { job.cost() } else { 0 }
+  claim every other: Account {
+    @cost_of(other) == (old self).cost_of(other) + if other == account { job.cost() } else { 0 }
   }
 
-  item = @items.get(job.work) else Item {}
+  item = @item(job.work)
   @items[job.work] = Item { quantity: item.quantity + job.quantity, cost: item.cost + job.cost() }
-  @sections.get_or_insert(section, 0) += job.cost()
+  @accounts.get_or_insert(account, 0) += job.cost()
   @total += job.cost()
 }
 
-// Every span is charged for once, under its own kind of work and its own section, and nothing else
-// is.
+// Every span is charged for once, under its own kind of work and its own section. So is the earth
+// that the line's cuttings can't supply, and nothing else is.
 pub spec fn is_price_of(bill: Bill, profile: Profile) -> Bool {
-  covers(bill, profile, profile.spans.size)
+  lack = line_quantity(profile, :embankment) - line_quantity(profile, :cutting)
+  covers(bill, profile, profile.spans.size, max(lack, 0))
 }
 
-// The bill is that of the first `count` spans.
-spec fn covers(bill: Bill, profile: Profile, count: Int) -> Bool {
+// The bill is that of the first `count` spans, and of `bought` cubic meters of earth.
+spec fn covers(bill: Bill, profile: Profile, count: Int, bought: Int) -> Bool {
   done = range_list(0, count)
-  bill.total == done.sum(i => span_cost(profile, i))
+  bill.total == done.sum(i => span_cost(profile, i)) + bought * Work.bought_earth.rate
+    and bill.quantity_of(:bought_earth) == bought
+    and bill.cost_of(:bought_earth) == bought * Work.bought_earth.rate
     and (every work: Work {
-      bill.quantity_of(work) == done.sum(i => span_quantity(profile, i, work))
+      work == :bought_earth
+        or bill.quantity_of(work) == done.sum(i => span_quantity(profile, i, work))
     })
     and every section: Section {
-      bill.cost_of(section) == done.sum(i => cost_within(profile, i, section))
+      bill.cost_of(:section(section)) == done.sum(i => cost_within(profile, i, section))
     }
+}
+
+spec fn line_quantity(profile: Profile, work: Work) -> Int {
+  range_list(0, profile.spans.size).sum(i => span_quantity(profile, i, work))
 }
 
 spec fn span_quantity(profile: Profile, i: Int, work: Work) -> Int {
@@ -73,10 +94,15 @@ pub fn price(profile: Profile) -> Bill {
 
   var bill = Bill {}
   for i, span in profile.spans {
-    invariant covers(bill, profile, i)
+    invariant covers(bill, profile, i, 0)
 
-    bill.charge(span.section, job_at(profile.depth(i), span.length))
-    bill.charge(span.section, Job { work: :rails, quantity: span.length })
+    bill.charge(:section(span.section), job_at(profile.depth(i), span.length))
+    bill.charge(:section(span.section), Job { work: :rails, quantity: span.length })
+  }
+
+  lack = bill.item(:embankment).quantity - bill.item(:cutting).quantity
+  if lack > 0 {
+    bill.charge(:bought_earth, Job { work: :bought_earth, quantity: lack })
   }
 
   bill

@@ -2,12 +2,13 @@
 import ./track { SpanLength }
 
 // The rate is in dollars for each unit.
-pub table Work | title: Str    | unit: Str | rate: Int {
-  cutting      | "Cuttings"    | "m³"      | 3
-  embankment   | "Embankments" | "m³"      | 2
-  tunnel       | "Tunnels"     | "m"       | 700
-  viaduct      | "Viaducts"    | "m"       | 500
-  rails        | "Rails"       | "m"       | 20
+pub table Work | title: Str     | unit: Str | rate: Int {
+  cutting      | "Cuttings"     | "m³"      | 3
+  embankment   | "Embankments"  | "m³"      | 1
+  bought_earth | "Bought earth" | "m³"      | 1
+  tunnel       | "Tunnels"      | "m"       | 700
+  viaduct      | "Viaducts"     | "m"       | 500
+  rails        | "Rails"        | "m"       | 20
 }
 
 // These are in millimeters.
@@ -27,7 +28,8 @@ pub fn work_at(depth: Int) -> Work {
 }
 
 // How much of one kind of work a span calls for. Its figures are written out apart from the code's,
-// so that a slip in either is noticed.
+// so that a slip in either is noticed. No span calls for bought earth, which goes by the whole
+// line.
 pub spec fn quantity_due(work: Work, depth: Int, length: Int) -> Int {
   height = -depth
   match work {

@@ -39,7 +39,7 @@ fn three_star_plan(mountain: Mountain) -> Plan { plan_in(three_star_line(mountai
 
 test "every contract can be met" {
   (mountain, wagons, cost) =
-    each((Mountain.santa_rosa, 6, 58_551), (:infiernillo, 8, 160_082), (:nevado, 10, 211_994))
+    each((Mountain.santa_rosa, 6, 56_316), (:infiernillo, 8, 153_838), (:nevado, 10, 203_462))
   line = Survey(three_star_plan(mountain))
   expect line.stars() == 3 and (line.wagons, line.bill.total) == (wagons, cost)
 }

@@ -135,11 +135,11 @@ test "easing moves nothing on the map, and keeps each effort to the gradient or 
   }
 }
 
-test "a line costs what it did without easing, and with it rules at its posted gradient" {
+test "a line costs less without easing, and with it rules at its posted gradient" {
   (text, ruling, cost, eased_cost) = each(
-    (careful_line, 53, 57_154, 58_551),
-    (horseshoe_line, 63, 71_848, 91_859),
-    (hooked_line, 112, 515_758, 553_093),
+    (careful_line, 53, 55_172, 56_316),
+    (horseshoe_line, 63, 66_570, 82_505),
+    (hooked_line, 112, 508_411, 546_697),
   )
   plan = plan_in(text)
   (plain, gentle) = (Survey(plan), eased(plan))

@@ -32,7 +32,7 @@ test "a line with one track on top of another is refused, and the place is ringe
   expect_refusal(tab, "one track lies on top of another", 5)
   expect tab.texts(css(".advice p span")) == ["Drag the tracks apart at the red ring."]
   expect 751.0 < ring(tab).x < 861.0 and 395.0 < ring(tab).y < 407.0
-  expect figures(tab, ".total") == [255_499]
+  expect figures(tab, ".total") == [225_156]
 
   // It's saved like any other line, and judged afresh when it's opened.
   tab.reload()
@@ -52,7 +52,7 @@ test "it's still refused with 5.9 m between the rails, unless it's too short any
 test "tracks that are 3.7 m different in height where they part are accepted" {
   tab = open_tab("/?line=santa_rosa.60.joined.580-210-60.120-190-60")
   expect_acceptance(tab)
-  expect tab.is_visible("Vicuña and 2 wagons, 40 m") and figures(tab, ".total") == [658_376]
+  expect tab.is_visible("Vicuña and 2 wagons, 40 m") and figures(tab, ".total") == [655_499]
 }
 
 const hooked = "472-332-60.162-315-60.297-250-60"
@@ -62,7 +62,7 @@ test "a line with a kink of 79 degrees beside a switch is refused, and the place
   expect_refusal(tab, "the track bends too sharply", 4)
   expect tab.texts(css(".advice p span")) == ["Drag the pegs near the red ring to ease the bend."]
   expect distance(ring(tab), point(289.0, 243.0)) < 1.0
-  expect figures(tab, ".total") == [478_218]
+  expect figures(tab, ".total") == [470_712]
 }
 
 test "a kink is reported before a line that's too short, or unfinished" {
@@ -80,5 +80,5 @@ test "a kink of 64 degrees is refused, and is mended by dragging its peg until i
 
   drag_map(tab, [(300.0, 190.0), (320.0, 200.0)])
   expect_acceptance(tab)
-  expect figures(tab, ".total") == [515_758]
+  expect figures(tab, ".total") == [508_411]
 }

@@ -1,8 +1,8 @@
-// The itemized bill. Its colors are the key to the map's.
+// The itemized bill. Its colors are the key to the map's, so bought earth has none.
 import fields
 import extra/data_table
 import widgets/tabs
-import ../rules/bill { Bill, Item }
+import ../rules/bill { Bill }
 import ../rules/earthworks { Work }
 import ../words
 
@@ -49,7 +49,7 @@ const work_columns = [
 
 view WorkTable(charges: Bill) {
   live rows = Work.all.map(work => {
-    item = charges.items.get(work) else Item {}
+    item = charges.item(work)
     WorkRow { work, quantity: item.quantity, rate: work.rate, cost: item.cost }
   })
 
@@ -76,7 +76,7 @@ const section_columns = [
 ]
 
 view SectionTable(charges: Bill) {
-  live rows = charges.sections.map((section, cost) => SectionRow { section: section.title(), cost })
+  live rows = charges.accounts.map((account, cost) => SectionRow { section: account.title(), cost })
   live table = data_table.table(@rows, row => row.section, section_columns, is_paged: false)
 
   <data_table.Table

@@ -1,7 +1,7 @@
 import test_tabs { css, open_tab }
 import ../acting { click_map, draw_two_zigzags }
 import ../reading { figures }
-import ../rules/examples { example_for }
+import ../rules/samples { plan_in }
 import ../rules/survey { Survey }
 
 with test_tabs
@@ -10,7 +10,8 @@ test "with no track, there's nothing to pay" {
   tab = open_tab("/")
   expect tab.texts(css(".bill tbody tr")) == [
     "Cuttings 0 m³ $3 $0",
-    "Embankments 0 m³ $2 $0",
+    "Embankments 0 m³ $1 $0",
+    "Bought earth 0 m³ $1 $0",
     "Tunnels 0 m $700 $0",
     "Viaducts 0 m $500 $0",
     "Rails 0 m $20 $0",
@@ -26,7 +27,7 @@ test "straight up the mountain is a cutting and then a tunnel" {
 
   // The ground is 12 m above the rails a third of the way along these 300 m.
   quantities = figures(tab, ".bill td:nth-child(2)")
-  expect quantities[0] > 0 and quantities[1..] == [0, 200, 0, 300]
+  expect quantities[0] > 0 and quantities[1..] == [0, 0, 200, 0, 300]
 }
 
 test "the items that are shown add up to the total that's shown, either way" {
@@ -34,26 +35,25 @@ test "the items that are shown add up to the total that's shown, either way" {
   draw_two_zigzags(tab)
   quantities = figures(tab, ".bill td:nth-child(2)")
   costs = figures(tab, ".bill td:nth-child(4)")
-  for i, rate in [3, 2, 700, 500, 20] { expect costs[i] == quantities[i] * rate }
-  expect quantities[4] == 2196 and figures(tab, ".total") == [costs.sum()]
+  for i, rate in [3, 1, 1, 700, 500, 20] { expect costs[i] == quantities[i] * rate }
+  expect quantities[5] == 2196 and figures(tab, ".total") == [costs.sum()]
 
   tab.click("By section")
   expect tab.texts(css(".bill td:nth-child(1)"))
-    == ["Leg 1", "Dead end 1", "Leg 2", "Dead end 2", "Leg 3"]
+    == ["Leg 1", "Dead end 1", "Leg 2", "Dead end 2", "Leg 3", "Bought earth"]
   expect figures(tab, ".bill td:nth-child(2)").sum() == costs.sum()
 }
 
 test "each row shows its own cost, on a line that has every kind of work" {
-  tab = open_tab("/")
-  tab.click("El Nevado")
-  tab.click("Show an example")
-  bill = Survey(example_for(:nevado)).bill
+  line = "nevado.40.open.520-440-80.144-376-80.540-350-80.855-289-80"
+  tab = open_tab("/?line={line}")
+  bill = Survey(plan_in(line)).bill
   items = Work.all.map(work => bill.items.get(work) else panic("the line has none of that work"))
   expect figures(tab, ".bill td:nth-child(2)") == items.map(item => item.quantity)
   expect figures(tab, ".bill td:nth-child(4)") == items.map(item => item.cost)
 
   tab.click("By section")
-  expect tab.texts(css(".bill td:nth-child(1)")) == bill.sections.keys().map(key => key.title())
-  expect figures(tab, ".bill td:nth-child(2)") == bill.sections.values()
+  expect tab.texts(css(".bill td:nth-child(1)")) == bill.accounts.keys().map(key => key.title())
+  expect figures(tab, ".bill td:nth-child(2)") == bill.accounts.values()
   expect figures(tab, ".total") == [bill.total]
 }

@@ -80,7 +80,7 @@ test "the engine's pull goes by the ruling gradient, if that's less than is post
 }
 
 fn expect_careful_line_uneased(tab: BrowserTab) {
-  expect not tab.is_checked(easing) and figures(tab, ".total") == [57_154]
+  expect not tab.is_checked(easing) and figures(tab, ".total") == [55_172]
   expect ruling(tab)
     == ["Ruling gradient 5.3%", "Climb 4.5%, drag 0.8%", "Vicuña pulls 4 wagons there."]
   expect tab.is_visible("Vicuña and 4 wagons, 64 m") and tab.count(css(".met")) == 2
@@ -90,7 +90,7 @@ test "easing is one step of Undo, and the bill, the train and the stars follow i
   tab = open_tab("/?line={careful_line}")
   expect_careful_line_uneased(tab)
   tab.click(easing)
-  expect tab.is_checked(easing) and figures(tab, ".total") == [58_551]
+  expect tab.is_checked(easing) and figures(tab, ".total") == [56_316]
   expect ruling(tab)
     == ["Ruling gradient 4.5%", "Climb 4.5%, drag 0.0%", "Vicuña pulls 6 wagons there."]
   expect tab.is_visible("Vicuña and 6 wagons, 88 m") and tab.count(css(".met")) == 3
@@ -103,13 +103,13 @@ test "easing is one step of Undo, and the bill, the train and the stars follow i
   expect_careful_line_uneased(tab)
 }
 
-test "horseshoes cost a line its wagons, or else its budget" {
+test "horseshoes cost a line its wagons, or else more of its budget" {
   tab = open_tab("/?line={horseshoe_line}")
   expect ruling(tab)
     == ["Ruling gradient 6.3%", "Climb 4.5%, drag 1.8%", "Vicuña pulls 3 wagons there."]
-  expect tab.texts(css(".terms .muted")) == ["accepted", "3 of 6", "$18,152 left"]
+  expect tab.texts(css(".terms .muted")) == ["accepted", "3 of 6", "$23,430 left"]
   tab.click(easing)
-  expect tab.texts(css(".terms .muted")) == ["accepted", "6 of 6", "$1,859 over"]
+  expect tab.texts(css(".terms .muted")) == ["accepted", "6 of 6", "$7,495 left"]
 }
 
 test "a line is accepted though its drag leaves the engine to run alone" {
