@@ -57,3 +57,30 @@ test "each row shows its own cost, on a line that has every kind of work" {
   expect figures(tab, ".bill td:nth-child(2)") == bill.accounts.values()
   expect figures(tab, ".total") == [bill.total]
 }
+
+test "bought earth has a row under the embankments, which stays when the cuttings give enough" {
+  tab = open_tab("/?line=santa_rosa.40.open.850-400-60")
+  expect tab.texts(css(".bill tbody tr")) == [
+    "Cuttings 1,037 m³ $3 $3,111",
+    "Embankments 2,320 m³ $1 $2,320",
+    "Bought earth 1,283 m³ $1 $1,283",
+    "Tunnels 0 m $700 $0",
+    "Viaducts 0 m $500 $0",
+    "Rails 725 m $20 $14,500",
+  ]
+  expect figures(tab, ".total") == [21_214]
+  expect tab.count(css(".bill .bought_earth")) == 1 and tab.count(css(".board .bought_earth")) == 0
+
+  tab.type("Posted gradient", "20")
+  expect tab.texts(css(".bill tbody tr"))[..3]
+    == ["Cuttings 5,145 m³ $3 $15,435", "Embankments 2,658 m³ $1 $2,658", "Bought earth 0 m³ $1 $0"]
+  expect figures(tab, ".total") == [32_593]
+}
+
+test "by section, bought earth has a row after the line's own, if there's any" {
+  tab = open_tab("/?line=santa_rosa.40.open.850-400-60")
+  tab.click("By section")
+  expect tab.texts(css(".bill tbody tr")) == ["Leg 1 $19,931", "Bought earth $1,283"]
+  tab.type("Posted gradient", "20")
+  expect tab.texts(css(".bill tbody tr")) == ["Leg 1 $32,593"]
+}

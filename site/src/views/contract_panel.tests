@@ -1,6 +1,7 @@
 import test_tabs { css, open_tab, wait }
 import ../acting { click_map, easing }
 import ../reading { figures }
+import ../rules/samples { horseshoe_line }
 
 with test_tabs
 
@@ -41,4 +42,18 @@ test "a careful line wins all three stars, which stay on its mountain's tab" {
 
   tab.click("Infiernillo")
   expect tab.count(css(".met")) == 0 and tab.count(css("[role=tab]:first-child .earned")) == 3
+}
+
+test "a line that was over budget gains its third star by using its spoil" {
+  // It cost $91,859 when all of its earth was bought.
+  tab = open_tab("/?line={horseshoe_line.replace(".45.", ".45e.")}")
+  tab.set_frame_rate(4)
+  expect figures(tab, ".total") == [82_505] and tab.count(css(".met")) == 3
+  expect tab.texts(css(".terms .muted")) == ["accepted", "6 of 6", "$7,495 left"]
+  expect tab.count(css("[role=tab]:first-child .earned")) == 3
+
+  tab.click("Run the train")
+  tab.click("Full steam")
+  wait(10s)
+  expect tab.is_visible("The contract is met, with $7,495 to spare.")
 }

@@ -16,6 +16,17 @@ test "the price that's quoted at the pointer is what a click there adds to the b
   expect figures(tab, ".total") == [before + quoted] and tab.count(css(".quote")) == 0
 }
 
+test "the quote allows for the bought earth that the next stretch's spoil replaces" {
+  tab = open_tab("/?line=santa_rosa.40.open.600-420-60")
+  bought = css(".bill tbody tr:nth-child(3)")
+  expect tab.texts(bought) == ["Bought earth 26 m³ $1 $26"] and figures(tab, ".total") == [10_268]
+  tab.point_at(css("#map"), 700.0, 300.0)
+  expect tab.texts(css(".quote")) == ["+$38,071"]
+
+  click_map(tab, 700.0, 300.0)
+  expect tab.texts(bought) == ["Bought earth 0 m³ $1 $0"] and figures(tab, ".total") == [48_339]
+}
+
 test "the price of a curve follows the easing" {
   tab = open_tab("/?line=santa_rosa.40.open.600-420-60")
   tab.point_at(css("#map"), 700.0, 300.0)
