@@ -1,7 +1,7 @@
 import widgets/dialog
 import widgets/shortcuts
 import ../rules/alignment { sharpest_turn }
-import ../rules/earthworks { deepest_cutting, highest_embankment }
+import ../rules/earthworks { Work, deepest_cutting, highest_embankment }
 import ../rules/stacking { highest_step, shared_bed }
 import ../rules/track { longest_span, sharpest_curve }
 import ../rules/train { Engine, wagon_length, wagon_tonnes }
@@ -29,6 +29,12 @@ pub view Help(engine: Engine, on.close) {
       "The rails never exceed the posted gradient, so you pay for wherever the ground disagrees. "
       "A cutting deeper than {words.height(deepest_cutting)} becomes a tunnel, and an embankment "
       "higher than {words.height(highest_embankment)} a viaduct. The blue dots show a cheap way on."
+    </Topic>
+    <Topic title="Balance cut and fill.">
+      "An embankment costs {words.dollars(Work.embankment.rate)} a cubic meter to build, from the "
+      "cuttings' spoil, which is carried free to anywhere on the line. Whatever they can't supply "
+      "is bought earth, at {words.dollars(Work.bought_earth.rate)} a cubic meter more. Tunnels give "
+      "no spoil, and viaducts need none. What's left over is dumped, and neither costs nor earns."
     </Topic>
     <Topic title="Make room for the train.">
       "All of it has to fit in every dead end, so drag the yellow buffer stops outward. "

@@ -13,3 +13,10 @@ test "Help gives the rules for curves and easing" with test_tabs {
     expect tab.has_text(css(".help"), rule)
   }
 }
+
+test "Help explains the charge for bought earth" with test_tabs {
+  tab = open_tab("/")
+  tab.click("Help")
+  expect tab.has_text(css(".help"), "An embankment costs $1 a cubic meter to build")
+  expect tab.has_text(css(".help"), "can't supply is bought earth, at $1 a cubic meter more.")
+}
