@@ -89,12 +89,31 @@ spec fn cost_within(profile: Profile, i: Int, section: Section) -> Int {
   if profile.spans.get(i)?.section == section { span_cost(profile, i) } else { 0 }
 }
 
+// What a span cost when no spoil was used, and every embankment was $2 a cubic meter.
+spec fn cost_without_spoil(profile: Profile, i: Int) -> Int {
+  3 * span_quantity(profile, i, :cutting)
+    + 2 * span_quantity(profile, i, :embankment)
+    + 700 * span_quantity(profile, i, :tunnel)
+    + 500 * span_quantity(profile, i, :viaduct)
+    + 20 * span_quantity(profile, i, :rails)
+}
+
 pub fn price(profile: Profile) -> Bill {
   claim is_price_of(result, profile)
+
+  // Using the spoil makes no line dearer.
+  claim result.total <= range_list(0, profile.spans.size).sum(i => cost_without_spoil(profile, i))
+
+  // No embankment is left short of earth, and none that's bought is dumped.
+  spec supply = result.quantity_of(:cutting) + result.quantity_of(:bought_earth)
+  claim supply >= result.quantity_of(:embankment)
+  claim result.quantity_of(:bought_earth) == 0 or supply == result.quantity_of(:embankment)
 
   var bill = Bill {}
   for i, span in profile.spans {
     invariant covers(bill, profile, i, 0)
+    invariant bill.total + bill.quantity_of(:embankment)
+      <= range_list(0, i).sum(j => cost_without_spoil(profile, j))
 
     bill.charge(:section(span.section), job_at(profile.depth(i), span.length))
     bill.charge(:section(span.section), Job { work: :rails, quantity: span.length })
