@@ -43,7 +43,8 @@ Saving has two limits:
 | No accepted track exceeds the posted gradient, eased or not. | Track is made of straight spans, and each one's length is its distance on the map, rounded down to a meter. No span rises or falls by more than is posted for that distance, give or take two micrometers of it, and those in a dead end are level. The spans join up, starting on the ground at the station. An accepted line ends on the ground at the mine. | That the spans follow the pegs in between, and the shape of the ground itself. |
 | With easing on, no span's effort exceeds the posted gradient, unless its drag alone does, and then it doesn't climb. | That holds for every span of an eased line, accepted or not. A span's effort is its climb, rounded up, plus its curve. A curve is from 0° to 60°, and dead ends and each leg's last span have none. | Measuring any other span's curve, which the claims share with the code. It's compared with a plain check on generated lines, and tried on both sides of its rounding and its limit. That easing moves nothing on the map. |
 | The train takes the most wagons that fit every dead end and that the engine can pull over every span, curves included. | There's a dead end at each sharp turn and at no other peg, and it's no longer than was asked for. It has exactly as much level track as its length says, and is the only way from one leg to the next. The engine and its wagons fit that track, the engine can pull them at every span's effort and on the level, and one more wagon would break one of those. That's the number of wagons that sets out. The ruling gradient is the greatest effort or else zero, and the ruling span is the first with the greatest effort. | Which turns are sharp, and measuring curves, as above. That a dead end is straight, and as long as was asked for if the map has room, that a leg never doubles back, and that the moving train stops wholly inside a dead end. The figures for engines and wagons below, which the claims share with the code. |
-| The itemized costs add up to the bill. | The items add up to the total, both by kind of work and by section. Each kind's quantity and each section's cost is just what the line's own spans call for, by their depths and lengths. Each kind's cost is its quantity times its rate, and is never negative. | The rates, which the claims share with the code. |
+| The itemized costs add up to the bill. | The items add up to the total, both by kind of work and by section, with bought earth counted once in each. Every other kind's quantity, and each section's cost, is just what the line's own spans call for, by their depths and lengths. Each kind's cost is its quantity times its rate, and is never negative. | The rates, which the claims share with the code. |
+| A line buys just the earth that its own cuttings can't supply, and using the spoil makes no line dearer. | Bought earth is the line's embankment less its cutting, or else zero, whether or not the line is accepted. So no embankment is short of earth, and none is bought to be dumped. The total is never more than the same rails cost at the old rates, with every embankment at $2 a cubic meter. | That the page's quotes and advice follow the total. That rails, verdicts and wagons are as they were, though no price goes into working them out. |
 | No accepted line has a kink, or one track on top of another. | On an accepted line, every span has been measured against the one before it for a kink, and every span of a leg against every span of the next leg for height, and none was at fault. | The measuring of one such pair, and its limits of 60°, 2 m and 4 m, which the claims share with the code. It's compared with plain checks on generated lines, and tried on both sides of each limit. That the ring is at the fault. |
 | A line is refused only if it's too short, runs into itself, has a kink or lies on top of itself. | A line is accepted exactly when it's joined to the mine, its legs are long enough for the climb after any easing, and no collision, kink or track on top of another was found. Otherwise it's given the first reason that applies, in the order below. One that's too short is told the fewest meters of straight track that would do. A refused line earns no star, and no train sets out on it. An accepted one meets the contract's terms just when it has the wagons and keeps to the budget. | Finding collisions, which is compared with a plain check of every pair of spans on generated lines. That the train is taken off when its line is changed. Counting the stars. |
 
