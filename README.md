@@ -38,27 +38,35 @@ Saving has two limits:
 
 ## The rules
 
+Track is laid in straight **spans** of about 10 m, and a **leg** runs from the station or a dead end
+to the next dead end or the mine. A span's **effort** is its climb plus the drag of its curve.
+
 | Rule | What's proved | What's only tested |
 |-|-|-|
-| No accepted track exceeds the posted gradient, eased or not. | Track is made of straight spans, and each one's length is its distance on the map, rounded down to a meter. No span rises or falls by more than is posted for that distance, give or take two micrometers of it, and those in a dead end are level. The spans join up, starting on the ground at the station. An accepted line ends on the ground at the mine. | That the spans follow the pegs in between, and the shape of the ground itself. |
-| With easing on, no span's effort exceeds the posted gradient, unless its drag alone does, and then it doesn't climb. | That holds for every span of an eased line, accepted or not. A span's effort is its climb, rounded up, plus its curve. A curve is from 0° to 60°, and dead ends and each leg's last span have none. | Measuring any other span's curve, which the claims share with the code. It's compared with a plain check on generated lines, and tried on both sides of its rounding and its limit. That easing moves nothing on the map. |
-| The train takes the most wagons that fit every dead end and that the engine can pull over every span, curves included. | There's a dead end at each sharp turn and at no other peg, and it's no longer than was asked for. It has exactly as much level track as its length says, and is the only way from one leg to the next. The engine and its wagons fit that track, the engine can pull them at every span's effort and on the level, and one more wagon would break one of those. That's the number of wagons that sets out. The ruling gradient is the greatest effort or else zero, and the ruling span is the first with the greatest effort. | Which turns are sharp, and measuring curves, as above. That a dead end is straight, and as long as was asked for if the map has room, that a leg never doubles back, and that the moving train stops wholly inside a dead end. The figures for engines and wagons below, which the claims share with the code. |
-| The itemized costs add up to the bill. | The items add up to the total, both by kind of work and by section, with bought earth counted once in each. Every other kind's quantity, and each section's cost, is just what the line's own spans call for, by their depths and lengths. Each kind's cost is its quantity times its rate, and is never negative. | The rates, which the claims share with the code. |
-| A line buys just the earth that its own cuttings can't supply, and using the spoil makes no line dearer. | Bought earth is the line's embankment less its cutting, or else zero, whether or not the line is accepted. So no embankment is short of earth, and none is bought to be dumped. The total is never more than the same rails cost at the old rates, with every embankment at $2 a cubic meter. | That the page's quotes and advice follow the total. That rails, verdicts and wagons are as they were, though no price goes into working them out. |
-| No accepted line has a kink, or one track on top of another. | On an accepted line, every span has been measured against the one before it for a kink, and every span of a leg against every span of the next leg for height, and none was at fault. | The measuring of one such pair, and its limits of 60°, 2 m and 4 m, which the claims share with the code. It's compared with plain checks on generated lines, and tried on both sides of each limit. That the ring is at the fault. |
-| A line is refused only if it's too short, runs into itself, has a kink or lies on top of itself. | A line is accepted exactly when it's joined to the mine, its legs are long enough for the climb after any easing, and no collision, kink or track on top of another was found. Otherwise it's given the first reason that applies, in the order below. One that's too short is told the fewest meters of straight track that would do. A refused line earns no star, and no train sets out on it. An accepted one meets the contract's terms just when it has the wagons and keeps to the budget. | Finding collisions, which is compared with a plain check of every pair of spans on generated lines. That the train is taken off when its line is changed. Counting the stars. |
+| No accepted track exceeds the posted gradient, eased or not. | No span rises or falls by more than is posted for its length on the map, give or take two micrometers of that length. Dead ends are level. The spans join up, starting on the ground at the station, and an accepted line ends on the ground at the mine. | That the track follows the pegs in between, and the shape of the ground itself. |
+| With easing on, no span's effort exceeds the posted gradient, unless its drag alone does, and then it doesn't climb. | That holds on every eased line, accepted or not. | That easing moves nothing on the map. |
+| The train takes the most wagons that fit every dead end and that the engine can pull over every span. | The train that sets out fits the level track in every dead end, and the engine can pull it on the level and over every span. One more wagon wouldn't fit, or couldn't be pulled. The ruling gradient and the ruling span are as defined below. | That the moving train stops wholly inside each dead end. |
+| The line reverses in a dead end at each sharp turn. | There's a dead end at each sharp turn and at no other peg, and it's the only way from one leg to the next. It has just as much track as its length says, and is no longer than was asked for. | That a dead end is straight, and as long as was asked for if the map has room. That a leg never doubles back. |
+| The itemized costs add up to the bill. | They add up both by kind of work and by section. Each span is charged once, for the work that its depth and length call for, and that length is the one on the map, rounded down to a meter. Each kind's cost is its quantity times its rate, and is never negative. | Just the common gaps below. |
+| A line buys just the earth that its own cuttings can't supply, and using the spoil makes no line dearer. | Every line, accepted or not, buys its embankment less its cutting, or else nothing. Its total is never more than the same rails would cost with every embankment at $2 a cubic meter. | That using the spoil changes no line's rails, verdict or wagons. |
+| No accepted line has a kink, runs into itself, or has one track on top of another. | On an accepted line, every span has passed the check for a kink, and every leg the check for lying on top of the next. That check lets one track be right above the other, by up to 4 m. No line is accepted if a collision was found. | Finding collisions, which is all that keeps any other two tracks apart. |
+| A line is refused only if it's too short, runs into itself, has a kink or lies on top of itself. | A line is accepted just when it's joined to the mine, is long enough for the climb after any easing, and passes the checks in the row above. Otherwise it's given the first reason that applies, in the order below. One that's too short is told the fewest meters of straight track that would do. | That a collision that's reported is a real one. |
+| Only an accepted line earns stars or runs a train. | No train sets out on any other, and it meets no term of the contract. An accepted line meets the term for wagons just when it has enough, and the term for the budget just when it keeps to it. | Counting the stars, and taking the train off when its line is changed. |
 
-The proofs are about surveys that finish. They don't rule out a panic, and these are checked at run
-time instead, whenever such a value is made:
+Three gaps are common to these rules:
 
-- A span is 1 to 10 m long.
-- A dead end's switch is on the map, and its direction is a step of one meter.
-- A plan keeps the limits below on its pegs, gradient and dead ends, even if it comes from a link or
-  from storage.
+- **The proofs take the program's own figures and measurements on trust,** so those are only tested.
+  The figures are the rates, and the lengths, weights and pulls of engines and wagons. The
+  measurements are a span's curve, whether a turn is sharp or is a kink, and whether one span lies on
+  top of another.
+- **What the page shows is only tested.** That includes its figures, quotes and advice, and the
+  marks on the map.
+- **The proofs don't rule out a panic.** These are checked as the page runs: that a span is 1 to 10 m
+  long, that a dead end starts on the map and has a direction, and that a line keeps the limits below
+  on its pegs, gradient and dead ends, even if it comes from a link or from storage.
 
-Everything else is only tested. That includes what the page draws, marks and prints, the advice on
-arrival, that links and saved lines keep their easing, that the rails keep close to the ground, and
-that every contract can be met.
+Everything else is only tested too, such as saving, links, that the rails keep close to the ground,
+and that every contract can be met.
 
 The brief left these open:
 
