@@ -139,6 +139,81 @@ test "Undo and Redo last until another tab changes that same mountain" {
   }
 }
 
+// Chromium gives each tab its own copy of the storage, and passes each write on to the others a
+// little later. To hold that moment open, each of these tabs is in a browser of its own.
+fn tabs_out_of_step(count: Int) -> List<BrowserTab> {
+  List.filled_by(count, i => open_blank_tab(browser: "copy {i}"))
+}
+
+fn stored_in(tab: BrowserTab) -> Map<Text, Text?> {
+  Map.of(tab.stored_keys(:local), key => (key, tab.stored(:local, key)))
+}
+
+// Each tab does its part without hearing the others. Then all hear every write, and where two wrote
+// under one key, the later tab's stands.
+fn at_once(tabs: [BrowserTab], act: fn(Int)) {
+  var writes = Map<Text, Text?>()
+  for who, tab in tabs {
+    before = stored_in(tab)
+    act(who)
+    for key, text in stored_in(tab) {
+      if before.get(key) != some(text) { writes[key] = text }
+    }
+  }
+
+  for tab in tabs {
+    for key, text in writes {
+      if tab.stored(:local, key) != text { tab.store(:local, key, text) }
+    }
+  }
+}
+
+test "three links that are opened at once are all shown, and all saved" {
+  lines = [(Mountain.santa_rosa, 600, 420), (:infiernillo, 400, 450), (:nevado, 500, 440)]
+  tabs = tabs_out_of_step(3)
+  at_once(tabs, who => {
+    (place, x, y) = lines[who]
+    tabs[who].visit("/?line={place.name}.40.open.{x}-{y}-60")
+  })
+
+  fourth = open_tab("/", browser: "copy 0")
+  for who, (place, x, y) in lines {
+    fourth.click(place.title)
+    expect has_peg(tabs[who], x, y) and has_peg(fourth, x, y) and fourth.count(css(".peg")) == 1
+  }
+}
+
+test "a peg that's set while a link is loading elsewhere is kept, and so is its Undo" {
+  tabs = tabs_out_of_step(2)
+  tab = tabs[0]
+  tab.visit("/")
+  at_once(tabs, who => if who == 0 { click_map(tab, 400.0, 450.0) })
+  at_once(tabs, who => if who == 0 {
+    click_map(tab, 700.0, 420.0)
+  } else {
+    tabs[1].visit("/?line=nevado.40.open.500-440-60")
+  })
+
+  expect has_peg(tab, 400, 450) and has_peg(tab, 700, 420) and has_peg(tabs[1], 500, 440)
+  tab.click("Undo")
+  expect has_peg(tab, 400, 450) and tab.count(css(".peg")) == 1
+  tab.click("Undo")
+  expect tab.count(css(".peg")) == 0
+}
+
+test "a click or a drag goes on though another tab saves another mountain in the middle of it" {
+  tab = open_tab("/")
+  hold_and_move(tab, [(400.0, 450.0)])
+  other = open_tab("/?line=nevado.40.open.500-440-60")
+  tab.pointer_up()
+  expect has_peg(tab, 400, 450)
+
+  hold_and_move(tab, [(400.0, 450.0), (450.0, 430.0)])
+  other.click("Clear")
+  tab.pointer_up()
+  expect has_peg(tab, 450, 430)
+}
+
 test "saved text that posts too steep a gradient is ignored" {
   tab = open_blank_tab()
   tab.store(:local, "zigzag.plans", `{"plans":[{"mountain":"santa_rosa","gradient":200}]}`)
