@@ -98,6 +98,39 @@ type Deed = post | undo | redo
 // The gradients that one tab can go back and forward to, on one mountain.
 data Memory { past: List<Int> = [], future: List<Int> = [] }
 
+fn expect_as_left(tab: BrowserTab, posted: Int, memory: Memory) {
+  expect tab.value("Posted gradient") == "{posted}"
+  expect tab.is_enabled("Undo") == (memory.past != [])
+  expect tab.is_enabled("Redo") == (memory.future != [])
+}
+
+// Does one deed on the mountain that's shown, and returns the gradient that's posted afterward.
+fn take_turn(tab: BrowserTab, before: Int, edit memory: Memory, edit rng: random.Rng) -> Int {
+  expect_as_left(tab, before, memory)
+  var posted = before
+  gradient = rng.between(20, 60)
+  match Deed.all[rng.below(3)] {
+    :post => if gradient != before {
+      tab.type("Posted gradient", "{gradient}")
+      posted = gradient
+      memory = Memory { past: memory.past + [before] }
+    }
+    :undo => if memory.past.pop() is some(earlier) {
+      tab.click("Undo")
+      posted = earlier
+      memory.future.push(before)
+    }
+    :redo => if memory.future.pop() is some(later) {
+      tab.click("Redo")
+      posted = later
+      memory.past.push(before)
+    }
+  }
+
+  expect_as_left(tab, posted, memory)
+  posted
+}
+
 // Drawing a mountain is slow, so this takes a few long sessions and not many short ones.
 test "Undo and Redo last until another tab changes that same mountain" {
   set_time_limit(120s)
@@ -111,30 +144,7 @@ test "Undo and Redo last until another tab changes that same mountain" {
     tab.click(Mountain.all[which].title)
     before = copy posted[which]
     edit memory = memories.get_or_insert((who, which), Memory {})
-    expect tab.value("Posted gradient") == "{before}"
-    expect tab.is_enabled("Undo") == (memory.past != [])
-    expect tab.is_enabled("Redo") == (memory.future != [])
-
-    gradient = rng.between(20, 60)
-    match Deed.all[rng.below(3)] {
-      :post => if gradient != before {
-        tab.type("Posted gradient", "{gradient}")
-        posted[which] = gradient
-        memory = Memory { past: memory.past + [before] }
-      }
-      :undo => if memory.past.pop() is some(earlier) {
-        tab.click("Undo")
-        posted[which] = earlier
-        memory.future.push(before)
-      }
-      :redo => if memory.future.pop() is some(later) {
-        tab.click("Redo")
-        posted[which] = later
-        memory.past.push(before)
-      }
-    }
-
-    expect tab.value("Posted gradient") == "{posted[which]}"
+    posted[which] = take_turn(tab, before, edit memory, edit rng)
     if posted[which] != before { memories[(1 - who, which)] = Memory {} }
   }
 }
@@ -165,6 +175,42 @@ fn at_once(tabs: [BrowserTab], act: fn(Int)) {
     for key, text in writes {
       if tab.stored(:local, key) != text { tab.store(:local, key, text) }
     }
+  }
+}
+
+const all_at_30 = `{"plans":[{"mountain":"nevado","gradient":30},{"mountain":"infiernillo","gradient":30},{"mountain":"santa_rosa","gradient":30}]}`
+
+test "whatever tabs do at once on different mountains, no line and no Undo is lost" {
+  set_time_limit(120s)
+  (seed, old_text, first_posted) = each((1, none, 40), (2, some(all_at_30), 30))
+  var rng = random.new(seed)
+  tabs = tabs_out_of_step(3)
+  for tab in tabs {
+    tab.store(:local, "zigzag.plans", old_text)
+    tab.visit("/")
+  }
+
+  var posted = List.filled(3, first_posted)
+  var memories = Map<(Int, Int), Memory>()
+  var places = [0, 1, 2]
+  for _ in 0..20 {
+    if rng.chance(0.3) { rng.shuffle(edit places) }
+    at_once(tabs, who => {
+      which = places[who]
+      tabs[who].click(Mountain.all[which].title)
+      before = copy posted[which]
+      edit memory = memories.get_or_insert((who, which), Memory {})
+      posted[which] = take_turn(tabs[who], before, edit memory, edit rng)
+      for other in 0..3 {
+        if other != who and posted[which] != before { memories[(other, which)] = Memory {} }
+      }
+    })
+  }
+
+  fresh = open_tab("/", browser: "copy 0")
+  for which, place in Mountain.all {
+    fresh.click(place.title)
+    expect_as_left(fresh, posted[which], Memory {})
   }
 }
 
