@@ -29,12 +29,21 @@ Lines are saved in the browser, Share copies a link to one, and Help lists the k
 Undo lasts until the page is reloaded, or another tab changes that mountain. A drag that's
 interrupted changes nothing.
 
-Saving has two limits:
+Each mountain's line is saved by itself, so a tab that's at work on one never disturbs another's
+line or Undo. The page starts on the mountain that was last changed. Lines that an earlier version
+saved together, under `zigzag.plans`, still open, and each moves to its own key when it's changed.
 
+Saving has these limits:
+
+- If two tabs change the same mountain at nearly the same moment, the later save may win. Opening a
+  link is a change, and for a tab that's still loading, that moment can be a second or more.
 - A browser that's killed can lose its last minute of changes.
-- If any of the saved text can't be read, all three mountains open blank. The page says so until you
-  dismiss that or change a line, and opening a link doesn't count as a change. The next save sets the
-  old text aside, under `zigzag.plans.unread`. Until then, a reload brings the notice back.
+- If there's no room to save a line, the page says so, and tries again at that tab's next change.
+- A mountain whose saved line can't be read opens blank, and if any of an earlier version's text
+  can't be, so do all that haven't been changed since. The page says so until you dismiss that or
+  change a line, and opening a link doesn't count as a change. A mountain's next save sets its text
+  aside, under a key such as `zigzag.plan.nevado.unread`, and any save sets an earlier version's
+  aside, under `zigzag.plans.unread`. Until then, a reload brings the notice back.
 
 ## The rules
 

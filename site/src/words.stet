@@ -1,4 +1,5 @@
 // How the page words its figures and its advice.
+import ./rules/mountains { Mountain }
 import ./rules/plan { Refusal, least_gap, most_pegs }
 import ./rules/profile { Profile }
 import ./rules/survey { Survey, Term }
@@ -37,7 +38,11 @@ pub fn refusal(reason: Refusal) -> Text {
   }
 }
 
-pub const lost_lines = "Your saved lines couldn't be read, so the map starts blank."
+pub fn lost_lines(places: [Mountain]) -> Text {
+  notice = "Your saved lines couldn't be read, so the map starts blank."
+  if places.size == Mountain.all.size { return notice }
+  "{notice} That goes only for {places.map(place => Text(place.title)).join(" and ")}."
+}
 
 // Where the line stands, and what to do next.
 pub fn advice(line: Survey) -> (Text, Text) {

@@ -1,26 +1,19 @@
 // The plans on the drawing board, one for each mountain. They're saved in the browser.
-import json { Json }
-import storage
 import extra/undo { History }
 import widgets/toasts
 import ../rules/mountains { Mountain }
 import ../rules/plan { Change, Plan }
 import ../rules/survey { Survey }
 import ../words
+import ./drawer { saved_plans }
 
-// The plan that was changed most recently is last.
-data Drawer is Json { plans: List<Plan> = [] }
+live saved = saved_plans(on.outside_change: take_in_outside_change(value))
 
-live drawer = storage.slot("zigzag.plans", Drawer {}, on.outside_change: take_in_outside_change())
-
-pub var mountain = @drawer.value.plans.last()?.mountain else Mountain.santa_rosa
+pub var mountain = @saved.last_changed
 var histories = Map<Mountain, History<Plan>>()
 
-// Each mountain's plan as this tab last saved it, which is where its history leaves off.
-var saved_here = Map<Mountain, Plan>()
-
-// The saved text couldn't be read, and since then nobody has dismissed that or changed a line.
-var has_lost_lines = @drawer.is_unreadable
+// Whether someone has changed a line here, or dismissed the notice of lost ones.
+var has_moved_on = false
 
 // What's shown during a drag. It replaces the kept plan only when the drag ends.
 var draft: Plan? = none
@@ -30,12 +23,11 @@ pub var selected: Int? = none
 // This goes up each time the desk is settled, so a gesture can tell that it has been interrupted.
 pub var edition = 0
 
-live kept = @drawer.value.plans.first_where(saved => saved.mountain == @mountain)
-  else Plan { mountain: @mountain }
+live kept = @saved.plan_on(@mountain)
 
 pub live current = @draft else @kept
 pub live line = Survey(@current)
-pub live stars = Map.of(@drawer.value.plans, saved => (saved.mountain, Survey(saved).stars()))
+pub live stars = Map.of(Mountain.all, place => (place, Survey(@saved.plan_on(place)).stars()))
 pub live can_undo = @histories.get(@mountain)?.can_undo() else false
 pub live can_redo = @histories.get(@mountain)?.can_redo() else false
 
@@ -93,36 +85,29 @@ pub fn keep(changed: Plan) {
 
 // A link's line is saved as the page opens, before anyone could have read about their own.
 pub fn keep_from_link(sent: Plan) {
-  had_lost_lines = copy @has_lost_lines
+  had_moved_on = copy @has_moved_on
   keep(sent)
-  @has_lost_lines = had_lost_lines
+  @has_moved_on = had_moved_on
 }
 
 fn save(changed: Plan) {
   settle()
   if changed == @kept { return }
-  @has_lost_lines = false
-  @saved_here[changed.mountain] = changed
-  @drawer.change(it => {
-    it.plans.retain(saved => saved.mountain != changed.mountain)
-    it.plans.push(changed)
-  })
+  @has_moved_on = true
+  @saved.save(changed)
 }
 
-// Another tab has saved. Undo mustn't erase its work, but still serves on the other mountains.
-fn take_in_outside_change() {
-  for place, plan in @saved_here {
-    if not @drawer.value.plans.has(plan) { _ = @histories.swap_remove(place) }
-  }
-
-  if not @drawer.is_unreadable { @has_lost_lines = false }
-  settle()
+// Undo mustn't erase the other tab's work. Whatever is going on at the other mountains carries on.
+fn take_in_outside_change(place: Mountain) {
+  _ = @histories.swap_remove(place)
+  if place == @mountain { settle() }
 }
 
 // Stopping this takes its toast away.
 task own_up_to_lost_lines {
-  run while @has_lost_lines
+  run while not @has_moved_on and not @saved.lost.is_empty()
 
-  _ = await toasts.show_with_button(words.lost_lines, "OK", kind: :warning, duration: 0s)
-  @has_lost_lines = false
+  notice = words.lost_lines(@saved.lost)
+  _ = await toasts.show_with_button(notice, "OK", kind: :warning, duration: 0s)
+  @has_moved_on = true
 }
