@@ -1,6 +1,6 @@
-import test_tabs { css, open_tab }
-import ../acting { draw_two_zigzags, hold_and_move }
-import ../reading { has_peg, headline }
+import test_tabs { BrowserTab, css, open_tab }
+import ../acting { click_map, draw_two_zigzags, hold_and_move }
+import ../reading { figures, has_peg, headline }
 
 with test_tabs
 
@@ -35,6 +35,55 @@ test "undoing the peg that's being dragged ends the drag" {
   tab.point_at(css("#map"), 700.0, 450.0)
   tab.pointer_up()
   expect tab.count(css(".peg")) == 0
+}
+
+// Takes a slider's thumb to its right-hand end, without letting go.
+fn hold_at_most(tab: BrowserTab, slider: Str) {
+  box = tab.bounding_box(slider)
+  tab.point_at(slider, box.width / 2.0, box.height / 2.0)
+  tab.pointer_down()
+  tab.point_at(slider, box.width, box.height / 2.0)
+}
+
+test "Escape cancels a slider's drag for good, and the next drag counts" {
+  tab = open_tab("/?line=santa_rosa.40.joined.850-400-60.170-270-60")
+  for (slider, setting) in [("Posted gradient", "40"), ("Dead end 1", "60")] {
+    hold_at_most(tab, slider)
+    expect tab.value(slider) != setting
+    tab.press("escape")
+    tab.point_at(slider, 60.0, 8.0)
+    expect tab.value(slider) == setting
+    tab.pointer_up()
+    expect tab.value(slider) == setting and figures(tab, ".total") == [146_178]
+  }
+
+  hold_at_most(tab, "Posted gradient")
+  tab.press("escape")
+  tab.pointer_up()
+  tab.reload()
+  expect tab.value("Posted gradient") == "40" and figures(tab, ".total") == [146_178]
+
+  hold_at_most(tab, "Posted gradient")
+  tab.press("escape")
+  tab.pointer_up()
+  hold_at_most(tab, "Posted gradient")
+  tab.pointer_up()
+  expect tab.value("Posted gradient") == "60" and figures(tab, ".total") == [75_132]
+}
+
+test "R cancels a peg's drag, and so does Delete, which removes the peg that's selected" {
+  tab = open_tab("/?line=santa_rosa.40.open.400-450-60.850-400-60.170-270-60")
+  hold_and_move(tab, [(850.0, 400.0), (750.0, 380.0)])
+  tab.press("r")
+  tab.point_at(css("#map"), 700.0, 370.0)
+  tab.pointer_up()
+  expect has_peg(tab, 400, 450) and has_peg(tab, 850, 400) and has_peg(tab, 170, 270)
+
+  click_map(tab, 400.0, 450.0)
+  hold_and_move(tab, [(850.0, 400.0), (750.0, 380.0)])
+  tab.press("delete")
+  tab.pointer_up()
+  expect has_peg(tab, 850, 400) and has_peg(tab, 170, 270) and tab.count(css(".peg")) == 2
 }
 
 test "R runs the train, but only on an accepted line" {
