@@ -58,11 +58,12 @@ test "a line that's been cleared can be brought back, though a link was opened o
   expect has_peg(tab, 850, 400) and has_peg(other, 700, 400)
 }
 
-type Grip = peg | buffer | track | ground | gradient_slider | stub_slider
+pub type Grip = peg | buffer | track | ground | gradient_slider | stub_slider
 type Ending = lift | interruption | escape
 
-fn touch_and_move(tab: BrowserTab, grip: Grip) {
-  (selector, from, to) = match grip {
+// The element that's dragged on, and from where to where, on a line through 850-400 and 170-270.
+pub fn path_of(grip: Grip) -> (Str, (F64, F64), (F64, F64)) {
+  match grip {
     :peg => ("#map", (850.0, 400.0), (800.0, 430.0))
     :buffer => ("#map", (915.0, 400.0), (960.0, 400.0))
     :track => ("#map", (510.0, 335.0), (500.0, 370.0))
@@ -70,7 +71,10 @@ fn touch_and_move(tab: BrowserTab, grip: Grip) {
     :gradient_slider => ("[aria-label='Posted gradient']", (50.0, 8.0), (90.0, 8.0))
     :stub_slider => ("[aria-label='Dead end 1']", (20.0, 8.0), (50.0, 8.0))
   }
+}
 
+fn touch_and_move(tab: BrowserTab, grip: Grip) {
+  (selector, from, to) = path_of(grip)
   tab.finger_down(css(selector), from.0, from.1)
   tab.finger_move(css(selector), to.0, to.1)
 }
