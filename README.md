@@ -26,8 +26,12 @@ It's written in Stet, whose pages are experimental. It has only been tried in Ch
   bringing enough wagons, and one for keeping to the budget.
 
 Lines are saved in the browser, Share copies a link to one, and Help lists the keys. A mountain's
-Undo lasts until the page is reloaded, or another tab changes that mountain. A drag that's
-interrupted changes nothing.
+Undo lasts until the page is reloaded, or another tab changes that mountain.
+
+A drag that's interrupted changes nothing, on the map or on a slider. Escape, Undo, Redo, R, Enter at
+the crosshair and any key that moves or removes a selected peg each cancel it until the pointer is
+let go, and then act on the line as it was before. A slider's own keys, such as Home, just cancel its
+drag.
 
 Each mountain's line is saved by itself, so a tab that's at work on one never disturbs another's
 line or Undo. The page starts on the mountain that was last changed. Lines that an earlier version

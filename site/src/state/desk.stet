@@ -15,12 +15,17 @@ var histories = Map<Mountain, History<Plan>>()
 // Whether someone has changed a line here, or dismissed the notice of lost ones.
 var has_moved_on = false
 
-// What's shown during a drag. It replaces the kept plan only when the drag ends.
+// What's shown during a drag. Only that drag can change it, or have it replace the kept plan.
 var draft: Plan? = none
+
+// One drag goes on at a time, and once it has been canceled, nothing that it asks for is done.
+pub type Drag { number: Int }
+
+var drag_number = 0
 
 pub var selected: Int? = none
 
-// This goes up each time the desk is settled, so a gesture can tell that it has been interrupted.
+// This goes up each time the desk is settled, so that what points at the line can let go of it.
 pub var edition = 0
 
 live kept = @saved.plan_on(@mountain)
@@ -37,7 +42,8 @@ pub fn open(chosen: Mountain) {
 }
 
 pub fn make(change: Change) {
-  changed = @current.after(change) catch refusal {
+  cancel_drag()
+  changed = @kept.after(change) catch refusal {
     toasts.show(words.refusal(refusal), kind: :warning)
     return
   }
@@ -45,19 +51,34 @@ pub fn make(change: Change) {
   keep(changed)
 }
 
+pub fn begin_drag() -> Drag {
+  cancel_drag()
+  Drag { number: @drag_number }
+}
+
+pub fn is_under_way(drag: Drag) -> Bool { drag.number == @drag_number }
+
 // A change that's refused leaves the draft where it was last allowed, and returns false.
-pub fn try_out(change: Change) -> ignorable Bool {
+pub fn try_out(drag: Drag, change: Change) -> ignorable Bool {
+  if not is_under_way(drag) { return false }
   @draft = @current.after(change) catch _ { return false }
   true
 }
 
-pub fn keep_draft() { keep(@current) }
+pub fn finish(drag: Drag) {
+  if is_under_way(drag) { keep(@current) }
+}
+
+pub fn cancel_drag() {
+  @draft = none
+  @drag_number += 1
+}
 
 pub fn select(peg: Int) { @selected = peg }
 
 // Drops whatever is half done.
 pub fn settle() {
-  @draft = none
+  cancel_drag()
   @selected = none
   @edition += 1
 }

@@ -52,7 +52,7 @@ pub fn press_on_map(event: KeyEvent) {
     "ArrowRight" => shift_by(point(stride, 0.0))
     "ArrowUp" => shift_by(point(0.0, -stride))
     "ArrowDown" => shift_by(point(0.0, stride))
-    "Enter" => if @aim is some((target, at)) { pointer.tap(target, at) }
+    "Enter" => tap_at_crosshair()
     "Backspace" => remove_selected()
     else => return
   }
@@ -62,9 +62,19 @@ pub fn press_on_map(event: KeyEvent) {
   event.prevent_default()
 }
 
+fn tap_at_crosshair() {
+  if @crosshair is none { return }
+
+  // It has to be aimed at the line as it was before any drag.
+  desk.cancel_drag()
+  if @aim is some((target, at)) { pointer.tap(target, at) }
+}
+
 // This moves the selected peg if there is one, and otherwise the crosshair.
 fn shift_by(offset: Point) {
   if desk.selected is some(peg) {
+    // A drag may have moved the peg, or put another in before it.
+    desk.cancel_drag()
     desk.make(:move(peg, desk.current.pegs[peg].place() + offset / 2.0))
     desk.select(peg)
     @crosshair = desk.current.pegs[peg].place()

@@ -3,14 +3,13 @@ import extra/gestures
 import ../rules/geometry { Point, distance }
 import ../rules/picking { Target, is_at_mine, target_at }
 import ./camera { meters_a_pixel, place_of }
-import ./desk
+import ./desk { Drag }
 import ./ride
 
 // A line that's drawn freehand gets a peg each time the pointer is this many meters from the last.
 const freehand_step = 70.0
 
-// `edition` is the desk's when the press began.
-data Press { target: Target, from: Point, edition: Int }
+data Press { target: Target, from: Point, drag: Drag }
 
 var pointers = gestures.Pointers.new()
 var press: Press? = none
@@ -24,8 +23,8 @@ pub live aim = if @resting is some((at, radius)) {
   none
 }
 
-// A press is void once something else has changed the plan, since its peg may have gone.
-live held = if @press?.edition == desk.edition { @press } else { none }
+// A press is void once its drag has been canceled, since its peg may have gone.
+live held = if @press is some(press) and desk.is_under_way(press.drag) { @press } else { none }
 
 fn radius_of(event: PointerEvent) -> F64 {
   pixels = if event.touch { 16.0 } else { 12.0 }
@@ -36,8 +35,9 @@ pub fn down(event: PointerEvent) {
   if event.button != 0 { return }
   @pointers.press(event)
   if @pointers.count() > 1 { return let_go() }
+  drag = desk.begin_drag()
   target = target_at(desk.line, place_of(event), radius_of(event))
-  @press = Press { target, from: place_of(event), edition: desk.edition }
+  @press = Press { target, from: place_of(event), drag }
 }
 
 pub fn move(event: PointerEvent) {
@@ -47,7 +47,7 @@ pub fn move(event: PointerEvent) {
   if motion.pointer_count > 1 or (camera.is_zoomed and @held?.target == some(:ground)) {
     camera.follow(motion, event.width, event.height)
   } else if @held is some(held) {
-    drag(held, place_of(event))
+    drag_to(held, place_of(event))
   }
 }
 
@@ -58,9 +58,11 @@ pub fn up(event: PointerEvent) {
   if is_tap { return tap(ended.target, ended.from) }
 
   is_stroke = ended.target is :mine or (ended.target is :ground and not camera.is_zoomed)
-  if is_stroke and is_at_mine(desk.current, place_of(event)) { desk.try_out(:set_joined(true)) }
+  if is_stroke and is_at_mine(desk.current, place_of(event)) {
+    desk.try_out(ended.drag, :set_joined(true))
+  }
 
-  desk.keep_draft()
+  desk.finish(ended.drag)
 }
 
 pub fn leave() { @resting = none }
@@ -88,25 +90,25 @@ pub fn tap(target: Target, at: Point) {
   }
 }
 
-fn drag(began: Press, at: Point) {
+fn drag_to(began: Press, at: Point) {
   match began.target {
-    :peg(peg) => desk.try_out(:move(peg, at))
+    :peg(peg) => desk.try_out(began.drag, :move(peg, at))
     :buffer(stub) => {
       pulled = (at - began.from).dot(stub.direction).round().to_int_clamped()
-      desk.try_out(:set_stub(stub.peg, stub.length_near(stub.length + pulled)))
+      desk.try_out(began.drag, :set_stub(stub.peg, stub.length_near(stub.length + pulled)))
     }
-    :track(peg) => if desk.try_out(:insert(peg, at)) {
+    :track(peg) => if desk.try_out(began.drag, :insert(peg, at)) {
       @press = Press { ..began, target: :peg(peg) }
     }
-    :ground => continue_stroke(at)
+    :ground => continue_stroke(began.drag, at)
     :mine => {}
   }
 }
 
-fn continue_stroke(at: Point) {
+fn continue_stroke(drag: Drag, at: Point) {
   if desk.current.is_joined or distance(at, desk.current.railhead()) < freehand_step { return }
 
   // The stroke leaves room for the last stretch, so that it can always be joined to the mine.
   if distance(at, desk.mountain.mine()) < freehand_step { return }
-  desk.try_out(:insert(desk.current.pegs.size, at))
+  desk.try_out(drag, :insert(desk.current.pegs.size, at))
 }

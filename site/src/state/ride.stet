@@ -1,10 +1,12 @@
 // The train's climb.
 import ../drawing/journey { Journey }
+import ../rules/plan { Plan }
 import ./desk
 
 const hurry_factor = 4.0
 
 pub var trip: Journey? = none
+var ridden: Plan? = none
 pub var seconds = 0.0
 pub var is_paused = false
 pub var is_hurrying = false
@@ -14,10 +16,11 @@ pub live has_arrived = @trip is some(trip) and @seconds >= trip.seconds()
 pub live snapshot = @trip?.snapshot(@seconds)
 
 pub fn start() {
-  desk.keep_draft()
+  desk.settle()
   line = desk.line
   if line.verdict is not :accepted { return }
   @trip = Journey(line)
+  @ridden = line.plan
   @seconds = 0.0
   @is_paused = false
 }
@@ -40,9 +43,9 @@ task drive {
   }
 }
 
-// The train can't run on track that has been moved.
+// The train can't run on track that has been moved since it set out.
 task stop_at_a_change {
   restart on desk.current
 
-  stop()
+  if @ridden != desk.current { stop() }
 }

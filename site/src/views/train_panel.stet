@@ -1,9 +1,11 @@
 // The train that the line can take, and the things that limit it.
 import ../rules/alignment { Stub }
+import ../rules/plan { Change }
 import ../rules/survey { Survey }
 import ../rules/track { Gradient, longest_stub, shortest_stub }
 import ../rules/train { Engine, train_length, wagon_length, wagons_pulled, wagons_that_fit }
 import ../state/desk
+import ../state/slider
 import ../words
 import ./rolling_stock { Locomotive, Wagon }
 import ./span_marks { RulingArrow }
@@ -51,7 +53,7 @@ view GradientLimit(line: Survey) {
     setting={line.plan.gradient}
     min="20"
     max="60"
-    on.slide={if Gradient.of(value) is some(gradient) { desk.try_out(:set_gradient(gradient)) }}
+    change_to={value => Gradient.of(value).map(gradient => Change.set_gradient(gradient))}
   />
   <label>
     <input type="checkbox" checked={line.plan.is_eased} on.change={desk.make(:set_eased(checked))}/>
@@ -81,7 +83,7 @@ view StubLimit(number: Int, stub: Stub, engine: Engine, wagons: Int) {
     setting={stub.length}
     min={shortest_stub}
     max={longest_stub}
-    on.slide={desk.try_out(:set_stub(stub.peg, stub.length_near(value)))}
+    change_to={value => Change.set_stub(stub.peg, stub.length_near(value))}
   />
 }
 
@@ -92,9 +94,11 @@ view Limit(
   allows: Str,
   is_binding: Bool,
   setting: Int,
-  on.slide: Int,
+  change_to: fn(Int) -> Change?,
   ...input,
 ) {
+  live grip = slider.grip()
+
   <div class="limit">
     <span>{label}</span>
     <input
@@ -103,9 +107,11 @@ view Limit(
       aria-label={label}
       aria-valuetext={reading}
       value={setting}
-      on.input={on.slide(value)}
-      on.change={desk.keep_draft()}
-      on.pointercancel={desk.settle()}
+      on.input={if change_to(value) is some(change) { @grip.slide(change) }}
+      on.keydown={@grip.press(event)}
+      on.pointerdown={@grip.down(event)}
+      on.pointerup={@grip.up()}
+      on.pointercancel={@grip.cancel()}
     />
     <span class="reading">{reading}</span>
     <span class="badge" class.warning={is_binding}>{allows}</span>
