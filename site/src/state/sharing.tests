@@ -1,4 +1,4 @@
-import test_tabs { css, open_tab }
+import test_tabs { css, open_tab, wait }
 import ../acting { click_map, easing }
 import ../reading { figures, has_peg }
 import ../rules/samples { careful_line }
@@ -49,6 +49,22 @@ test "a link asks before it replaces someone's own line" {
   expect has_peg(tab, 700, 400)
   tab.click("Undo")
   expect has_peg(tab, 500, 450)
+}
+
+test "a double click answers a link's question, and sets no peg behind it" {
+  (answer, x, y) = each(("Keep mine", 400, 450), ("Open it", 600, 420))
+  tab = open_tab("/")
+  tab.resize(1440, 900)
+  click_map(tab, 400.0, 450.0)
+  tab.visit("/?line=santa_rosa.40.open.600-420-60")
+  tab.double_click(answer)
+  expect has_peg(tab, x, y) and tab.count(css(".peg")) == 1
+
+  // A new click counts at once, and in a moment it does even where the button was.
+  click_map(tab, 900.0, 480.0)
+  wait(1s)
+  click_map(tab, 749.0, 355.0)
+  expect has_peg(tab, 900, 480) and has_peg(tab, 749, 355)
 }
 
 test "a damaged link says so" {
