@@ -33,6 +33,9 @@ the crosshair and any key that moves or removes a selected peg each cancel it un
 let go, and then act on the line as it was before. A slider's own keys, such as Home, just cancel its
 drag.
 
+A double click or tap on a button that closes a dialog or a toast does just what one does. For half
+a second, the page ignores presses at that spot, and takes them as usual anywhere else.
+
 Each mountain's line is saved by itself, so a tab that's at work on one never disturbs another's
 line or Undo. The page starts on the mountain that was last changed. Lines that an earlier version
 saved together, under `zigzag.plans`, still open, and each moves to its own key when it's changed.

@@ -12,6 +12,7 @@ import ./views/contract_panel { ContractPanel, Stars }
 import ./views/lineside { Lineside }
 import ./views/long_section { LongSection }
 import ./views/sheet { MapSheet }
+import ./views/shield { DoubleClickShield }
 import ./views/toolbar { Toolbar }
 import ./views/train_panel { TrainPanel }
 
@@ -52,7 +53,9 @@ view Page() {
         <BillPanel charges={desk.line.bill}/>
       </aside>
     </tabs.Panel>
-    <dialog.ConfirmDialog/>
-    <toasts.ToastList/>
+    <DoubleClickShield>
+      <dialog.ConfirmDialog/>
+      <toasts.ToastList/>
+    </DoubleClickShield>
   </main>
 }

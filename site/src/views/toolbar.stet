@@ -2,6 +2,7 @@ import icons { Icon }
 import ../state/desk
 import ../state/sharing
 import ./help { Help }
+import ./shield { DoubleClickShield }
 
 pub view Toolbar() {
   var shows_help = false
@@ -23,7 +24,9 @@ pub view Toolbar() {
       <Icon name={icons.book_open}/><span>"Help"</span>
     </button>
   </div>
-  if @shows_help {
-    <Help engine={desk.mountain.engine} on.close={@shows_help = false}/>
-  }
+  <DoubleClickShield>
+    if @shows_help {
+      <Help engine={desk.mountain.engine} on.close={@shows_help = false}/>
+    }
+  </DoubleClickShield>
 }
