@@ -1,4 +1,4 @@
-import test_tabs { BrowserTab, css, open_tab }
+import test_tabs { BrowserTab, css, open_tab, wait }
 import ../acting { drag_map }
 import ../reading { figures, headline }
 import ../rules/geometry { Point, distance, point }
@@ -81,4 +81,27 @@ test "a kink of 64 degrees is refused, and is mended by dragging its peg until i
   drag_map(tab, [(300.0, 190.0), (320.0, 200.0)])
   expect_acceptance(tab)
   expect figures(tab, ".total") == [508_411]
+}
+
+test "rails that have overshot the mine are said to be above it" {
+  tab = open_tab("/?line=santa_rosa.60.open.850-400-60.170-270-60.700-150-60.400-40-60")
+  expect tab.texts(css(".advice p > *"))
+    == ["The rails are 24 m above the mine.", "Click the mine to finish."]
+}
+
+test "a dead end that the map's edge leaves no room for is to be moved, and not lengthened" {
+  move_it = "The mine wants 4 more. Move dead end 1 away from the map's edge."
+  (first_peg, load, remark) = each(
+    ("960-400-200", "2 wagons", move_it),
+    // This one could grow from 40 m to 45 m, but a third wagon needs 52 m.
+    ("955-400-40", "2 wagons", move_it),
+    // The map has just the 40 m that a second wagon needs.
+    ("960-400-30", "1 wagon", "The mine wants 5 more. Lengthen the shortest dead end."),
+  )
+  tab = open_tab("/?line=santa_rosa.45.joined.{first_peg}.170-270-200")
+  tab.set_frame_rate(4)
+  tab.click("Run the train")
+  tab.click("Full steam")
+  wait(20s)
+  expect tab.texts(css(".advice p > *")) == ["Vicuña reached the mine with {load}.", remark]
 }
