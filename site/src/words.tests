@@ -1,6 +1,11 @@
-import ./rules/geometry { point }
+import random
+import ./reading { numbers_in }
+import ./rules/examples { example_for }
+import ./rules/geometry { map_width, point }
+import ./rules/plan { Plan }
 import ./rules/samples { careful_line, hooked_line, plan_in, plan_through }
-import ./rules/track { Gradient }
+import ./rules/track { Gradient, longest_stub }
+import ./rules/train { wagons_that_fit }
 
 fn with_long_stubs(gradient: Gradient) -> Survey {
   drawn = plan_through([(850, 400), (170, 270)], is_joined: true).after(:set_eased(true))
@@ -44,6 +49,66 @@ test "a full train on a dear line is told how much to save" {
 test "the climb that's left is given as track at the posted gradient" {
   expect progress(50_010, 40).1.starts_with("That takes 1,251 m of track.")
   expect progress(0, 40).0 == "The rails are as high as the mine."
+}
+
+test "the headline rounds to the nearest meter, above the mine and below it" {
+  rise_left = each(-24_499, -1500, -1499, -500, -499, 0, 499, 500, 1499, 1500, 50_010)
+  expect_true_headline(rise_left)
+}
+
+test "the headline is true at any height" (rise_left: i32) { expect_true_headline(rise_left) }
+
+fn expect_true_headline(rise_left: Int) {
+  (headline, detail) = progress(rise_left, 40)
+  meters_off = numbers_in(headline.replace(",", "").replace(".", "")).first()?.to_int() else 0
+  expect meters_off * 1000 - 500 <= rise_left.abs() < meters_off * 1000 + 500
+  expect headline.ends_with("above the mine.") == (rise_left <= -500)
+  expect headline.ends_with("still to climb.") == (rise_left >= 500)
+  expect detail.ends_with("Click the mine to finish.")
+}
+
+// An example with dead ends of any length, some of them pushed out to the map's edge.
+fn crowded(seed: Int) -> Plan {
+  var rng = random.new(seed)
+  var plan = example_for(Mountain.all[rng.below(3)])
+  for stub in Survey(plan).stubs {
+    plan = plan.after(:set_stub(stub.peg, rng.between(30, 130)))
+    if rng.chance(0.6) { continue }
+    gap = F64(rng.between(30, 110))
+    x = if stub.direction.x < 0.0 { gap } else { F64(map_width) - gap }
+    plan = plan.after(:move(stub.peg, point(x, stub.switch.y))) catch _ { continue }
+  }
+
+  plan
+}
+
+test "a dead end is to be lengthened only if that would gain a wagon, and otherwise moved" {
+  set_time_limit(120s)
+  var lengthened = 0, moved = 0, moved_later_one = 0
+  for seed in 0..150 {
+    line = Survey(crowded(seed))
+    remark = arrival(line).1
+    if not remark.contains("dead end") { continue }
+
+    // Take the advice as far as it can be taken.
+    var stretched = copy line.plan
+    for stub in line.stubs {
+      stretched = stretched.after(:set_stub(stub.peg, longest_stub))
+    }
+
+    fits =
+      Survey(stretched).stubs.map(stub => wagons_that_fit(line.plan.mountain.engine, stub.length))
+    if fits.find_where(wagons => wagons <= line.wagons) is some(i) {
+      expect remark.ends_with("more. Move dead end {i + 1} away from the map's edge.")
+      moved += 1
+      if i > 0 { moved_later_one += 1 }
+    } else {
+      expect remark.ends_with("more. Lengthen the shortest dead end.")
+      lengthened += 1
+    }
+  }
+
+  expect lengthened >= 10 and moved >= 10 and moved_later_one >= 5
 }
 
 expect dollars_more(-1200) == "−$1,200"
