@@ -108,6 +108,11 @@ The brief left these open:
 - A collision is reported first, then a kink, then a line that's unfinished or too short, and last
   one track on top of another. The first two show as soon as they're drawn, and the preview of the
   next stretch warns of them. A red ring marks one place to mend.
+- If an unfinished line's rails end half a meter or more above the mine, the advice says how far, to
+  the nearest meter.
+- If the mine is left short of wagons, and the engine could pull more, the advice on arrival is to
+  lengthen the shortest dead end. But if the map's edge leaves any dead end no room for one more
+  wagon, it's to move the first such one away from the edge.
 - A refused line stays on the map to be mended, but no train runs on it and it earns no star. Saved
   lines and links are judged afresh whenever they're opened.
 

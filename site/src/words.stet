@@ -73,6 +73,10 @@ pub fn advice(line: Survey) -> (Text, Text) {
 }
 
 fn progress(rise_left: Int, gradient: Int) -> (Text, Text) {
+  if rise_left <= -500 {
+    return ("The rails are {height(-rise_left)} above the mine.", "Click the mine to finish.")
+  }
+
   if rise_left < 500 {
     return ("The rails are as high as the mine.", "Click the mine to finish.")
   }
@@ -109,10 +113,14 @@ pub fn arrival(line: Survey) -> (Text, Text) {
   ("{mountain.engine.title} reached the mine with {line.wagons.with_noun("wagon")}.", remark)
 }
 
-fn remedy(line: Survey) -> Str {
+fn remedy(line: Survey) -> Text {
+  engine = line.plan.mountain.engine
   ruling = line.rails.ruling_gradient()
-  if wagons_pulled(line.plan.mountain.engine, ruling) > line.wagons {
-    return "Lengthen the shortest dead end."
+  if wagons_pulled(engine, ruling) > line.wagons {
+    needed = train_length(engine, line.wagons + 1)
+    cramped = line.stubs.find_where(stub => stub.length_near(needed) < needed)
+      else return "Lengthen the shortest dead end."
+    return "Move dead end {cramped + 1} away from the map's edge."
   }
 
   if ruling <= line.plan.gradient { return "Post a gentler gradient." }

@@ -111,5 +111,8 @@ test "a dead end is to be lengthened only if that would gain a wagon, and otherw
   expect lengthened >= 10 and moved >= 10 and moved_later_one >= 5
 }
 
+// So it's only ever the map's edge that keeps a dead end from being as long as the mine wants.
+expect Mountain.all.all(place => train_length(place.engine, place.wagons_wanted) <= longest_stub)
+
 expect dollars_more(-1200) == "−$1,200"
 expect [45, 0, -5, -45, 112].map(percent) == ["4.5%", "0.0%", "−0.5%", "−4.5%", "11.2%"]
