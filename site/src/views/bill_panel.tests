@@ -1,4 +1,4 @@
-import test_tabs { css, open_tab }
+import test_tabs { BrowserTab, css, open_tab }
 import ../acting { click_map, draw_two_zigzags }
 import ../reading { figures }
 import ../rules/samples { plan_in }
@@ -83,4 +83,21 @@ test "by section, bought earth has a row after the line's own, if there's any" {
   expect tab.texts(css(".bill tbody tr")) == ["Leg 1 $19,931", "Bought earth $1,283"]
   tab.type("Posted gradient", "20")
   expect tab.texts(css(".bill tbody tr")) == ["Leg 1 $32,593"]
+}
+
+// No cell cuts off its text or reaches past the bill's sides, and nothing has to be swiped.
+fn expect_whole_figures(tab: BrowserTab) {
+  expect not tab.overflows_horizontally(css("html, .bill, .bill [role='region'], .bill td, .total"))
+  bill = tab.bounding_box(css(".bill"))
+  for cell in tab.bounding_boxes(css(".bill td")) {
+    expect bill.x <= cell.x and cell.x + cell.width <= bill.x + bill.width
+  }
+}
+
+test "on a narrow phone, each cost shows whole" {
+  tab = open_tab("/?line=nevado.20.open.500-100-60.900-60-60.100-40-60")
+  tab.resize(320, 700)
+  expect figures(tab, ".bill td:nth-child(4)") == [17_844, 0, 0, 1_234_800, 0, 37_480]
+  expect figures(tab, ".total") == [1_290_124]
+  expect_whole_figures(tab)
 }
