@@ -1,4 +1,4 @@
-import test_tabs { BrowserTab, css, open_tab }
+import test_tabs { BrowserTab, css, open_blank_tab, open_tab }
 import ../acting { click_map, draw_two_zigzags }
 import ../reading { figures }
 import ../rules/samples { plan_in }
@@ -100,4 +100,30 @@ test "on a narrow phone, each cost shows whole" {
   expect figures(tab, ".bill td:nth-child(4)") == [17_844, 0, 0, 1_234_800, 0, 37_480]
   expect figures(tab, ".total") == [1_290_124]
   expect_whole_figures(tab)
+}
+
+test "the longest figures show whole at every width, by work and by section" {
+  set_time_limit(120s)
+  tab = open_blank_tab()
+  if each(false, true) { tab.add_touch_screen() }
+
+  // All 80 pegs, to and fro across the map. Most are beside a slope, and the rest under the peak.
+  pegs = List.filled_by(80, i => match (i < 52, i % 2) {
+    (true, 0) => "30-400-200"
+    (true, _) => "970-330-200"
+    (false, 0) => "30-30-200"
+    (false, _) => "970-30-200"
+  })
+
+  tab.visit("/?line=nevado.20.open.{pegs.join(".")}")
+  expect figures(tab, ".bill td:nth-child(2)").any(figure => figure >= 1_000_000)
+  expect figures(tab, ".bill td:nth-child(4)").any(figure => figure >= 10_000_000)
+
+  for breakdown in ["By work", "By section"] {
+    tab.click(breakdown)
+    for width in [320, 345, 360, 370, 375, 385, 390, 412, 600, 1060, 1440] {
+      tab.resize(width, 800)
+      expect_whole_figures(tab)
+    }
+  }
 }
