@@ -81,8 +81,8 @@ Three gaps are common to these rules:
   long, that a dead end starts on the map and has a direction, and that a line keeps the limits below
   on its pegs, gradient and dead ends, even if it comes from a link or from storage.
 
-Everything else is only tested too, such as saving, links, that the rails keep close to the ground,
-and that every contract can be met.
+Everything else is only tested too, such as saving, links, canceling a drag, that the rails keep close
+to the ground, and that every contract can be met.
 
 The brief left these open:
 
@@ -113,6 +113,8 @@ The brief left these open:
 - If the mine is left short of wagons, and the engine could pull more, the advice on arrival is to
   lengthen the shortest dead end. But if the map's edge leaves any dead end no room for one more
   wagon, it's to move the first such one away from the edge.
+- From 320 px up, every figure of the bill shows whole. On a narrow phone, each kind of work has its
+  quantity and rate under its name.
 - A refused line stays on the map to be mended, but no train runs on it and it earns no star. Saved
   lines and links are judged afresh whenever they're opened.
 
@@ -182,4 +184,5 @@ gestures. It leaves these parts:
   The map uses that package's zoom rules and buttons instead.
 - **Tooltips,** since the page's buttons have words on them wherever there's room. The side chart's
   readout follows a place in one element, and has to answer a finger too.
+- **The data table's cards** on a phone, since they'd give each kind of work four lines of the bill.
 - **Panes,** since the map keeps one shape, and so there's nothing to resize.

@@ -55,7 +55,7 @@ view WorkTable(charges: Bill) {
 
   live table = data_table.table(@rows, row => row.work.name, work_columns)
 
-  <data_table.Table table={@table} label="Costs by work" cards={false}>
+  <data_table.Table table={@table} class="works" label="Costs by work" cards={false}>
     view cell(row, field) {
       match field {
         "work" => <span class="key {row.work.name}">{row.work.title}</span>
