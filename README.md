@@ -46,11 +46,14 @@ Saving has these limits:
   link is a change, and for a tab that's still loading, that moment can be a second or more.
 - A browser that's killed can lose its last minute of changes.
 - If there's no room to save a line, the page says so, and tries again at that tab's next change.
-- A mountain whose saved line can't be read opens blank, and if any of an earlier version's text
-  can't be, so do all that haven't been changed since. The page says so until you dismiss that or
-  change a line, and opening a link doesn't count as a change. A mountain's next save sets its text
-  aside, under a key such as `zigzag.plan.nevado.unread`, and any save sets an earlier version's
-  aside, under `zigzag.plans.unread`. Until then, a reload brings the notice back.
+- A mountain whose saved line can't be read opens blank. If it's an earlier version's text that can't
+  be read, so does every mountain that hasn't been changed since. The page says so until you dismiss
+  that or change a line, and opening a link doesn't count as a change.
+- Unreadable text is set aside at that mountain's next save, under a key such as
+  `zigzag.plan.nevado.unread`. An earlier version's is set aside at any save, under
+  `zigzag.plans.unread`. Until then, a reload brings the notice back.
+- A tab that's still running an earlier version can't see newer saves, and its own count only on
+  mountains that this version hasn't changed.
 
 ## The rules
 
