@@ -1,7 +1,8 @@
 import random
 import test_tabs { BrowserTab, css, open_blank_tab, open_tab, wait }
 import ../acting { click_map, drag_map, draw_two_zigzags, easing, hold_and_move }
-import ../reading { figures, has_peg, ruling }
+import ../reading { figures, has_peg }
+import ../rules/samples { careful_line }
 
 with test_tabs
 
@@ -264,49 +265,8 @@ test "a click or a drag goes on though another tab saves another mountain in the
   expect has_peg(tab, 450, 430)
 }
 
-test "saved text that posts too steep a gradient is ignored" {
-  tab = open_blank_tab()
-  tab.store(:local, "zigzag.plans", `{"plans":[{"mountain":"santa_rosa","gradient":200}]}`)
-  tab.visit("/")
-  expect tab.value("Posted gradient") == "40"
-}
-
-const too_steep = `{"plans":[{"mountain":"santa_rosa","gradient":200}]}`
-const lost_lines = "Your saved lines couldn't be read, so the map starts blank."
-
-fn open_with_saved(text: Str, address: Str = "/") -> BrowserTab {
-  tab = open_blank_tab()
-  tab.store(:local, "zigzag.plans", text)
-  tab.visit(address)
-  tab
-}
-
-test "saved lines that can't be read are owned up to until a peg is set, and are set aside" {
-  tab = open_with_saved(too_steep)
-  expect tab.is_visible(lost_lines) and tab.count(css(".peg")) == 0
-
-  click_map(tab, 500.0, 450.0)
-  expect not tab.is_visible(lost_lines)
-  expect tab.stored(:local, "zigzag.plans.unread") == too_steep
-
-  tab.reload()
-  expect has_peg(tab, 500, 450) and not tab.is_visible(lost_lines)
-}
-
-test "a first visit is told of no lost lines" { expect not open_tab("/").is_visible(lost_lines) }
-
-// The page wrote this before it had easing.
-const saved_before_easing = `{"plans":[{"mountain":"santa_rosa","pegs":[{"x":676,"y":388,"stub":88},{"x":836,"y":389,"stub":88},{"x":675,"y":321,"stub":88},{"x":429,"y":330,"stub":88},{"x":268,"y":276,"stub":88},{"x":416,"y":277,"stub":88},{"x":614,"y":192,"stub":88}],"is_joined":true,"gradient":45}]}`
-
-test "a line that was saved before there was easing opens with it off, and is priced afresh" {
-  tab = open_with_saved(saved_before_easing)
-  expect not tab.is_checked(easing) and not tab.is_visible(lost_lines)
-  expect tab.has_text(css(".advice"), "Accepted") and figures(tab, ".total") == [55_172]
-  expect ruling(tab)[0] == "Ruling gradient 5.3%" and tab.is_visible("Vicuña and 4 wagons, 64 m")
-}
-
 test "easing belongs to one mountain's line, and outlasts Clear but not an example" {
-  tab = open_with_saved(saved_before_easing)
+  tab = open_tab("/?line={careful_line}")
   tab.click(easing)
   for other in ["Infiernillo", "El Nevado"] {
     tab.click(other)
@@ -318,70 +278,4 @@ test "easing belongs to one mountain's line, and outlasts Clear but not an examp
   expect tab.is_checked(easing) and tab.count(css(".peg")) == 0
   tab.click("Show an example")
   expect not tab.is_checked(easing)
-}
-
-const one_peg = `{"plans":[{"mountain":"santa_rosa","pegs":[{"x":500,"y":450}]}]}`
-
-type Encounter = on_opening | on_opening_a_link | while_open
-
-test "however saved text is met, the page either has its lines or says that it hasn't" {
-  set_time_limit(120s)
-  text = each(
-    one_peg,
-    "",
-    one_peg.first_bytes(40),
-    one_peg.replace("santa_rosa", "everest"),
-    one_peg.replace("500", "5000"),
-    one_peg.replace("]}]", `]},{"mountain":"nevado","gradient":200}]`),
-  )
-  encounter = each(Encounter.all)
-  tab = match encounter {
-    :on_opening => open_with_saved(text)
-    :on_opening_a_link => open_with_saved(text, address: "/?line=nevado.40.open.700-400-60")
-    :while_open => {
-      opened = open_with_saved(one_peg)
-      opened.store(:local, "zigzag.plans", text)
-      opened
-    }
-  }
-
-  // A page that's already open goes on with the lines that it last read.
-  has_lines = text == one_peg or encounter == :while_open
-  tab.click("Santa Rosa")
-  expect has_peg(tab, 500, 450) == has_lines and tab.is_visible(lost_lines) == not has_lines
-}
-
-type Response = dismiss | agree | post | post_with_no_room | draw_in_another_tab
-
-test "the notice of lost lines stays until it's dismissed or a line is changed" {
-  set_time_limit(120s)
-  tab = open_with_saved(too_steep)
-  tab.click("Infiernillo")
-  for key in ["right", "escape", "ctrl+z", "r"] { tab.press_in(css("#map"), key) }
-  wait(1h)
-  expect tab.is_visible(lost_lines)
-
-  response = each(Response.all)
-  tab.set_storage_full(response == :post_with_no_room)
-  match response {
-    :dismiss => tab.click("Dismiss")
-    :agree => tab.click("OK")
-    :post | :post_with_no_room => tab.type("Posted gradient", "50")
-    :draw_in_another_tab => open_tab("/").click("Show an example")
-  }
-
-  expect not tab.is_visible(lost_lines)
-  tab.click("El Nevado")
-  expect not tab.is_visible(lost_lines)
-
-  // Whichever it was, the old text hasn't been destroyed.
-  keys = ["zigzag.plans", "zigzag.plans.unread"]
-  expect keys.any(key => tab.stored(:local, key) == too_steep)
-}
-
-test "drawing goes on when the browser has no room to save" {
-  tab = open_tab("/")
-  tab.set_storage_full(true)
-  draw_two_zigzags(tab)
-  expect tab.count(css(".peg")) == 2
 }

@@ -1,18 +1,20 @@
-import test_tabs { BrowserTab, css, open_blank_tab, wait }
+import test_tabs { BrowserTab, css, wait }
+import ../storing { one_peg, open_with_saved }
 
 with test_tabs
 
-const one_peg = `{"plans":[{"mountain":"santa_rosa","pegs":[{"x":400,"y":450}]}]}`
-
 // Opens the page with this button showing, in a dialog or a toast.
-fn open_at(button: Str, width: Int, height: Int, browser: Str) -> BrowserTab {
-  tab = open_blank_tab(browser: browser)
+fn bring_up(button: Str, width: Int, height: Int, browser: Str) -> BrowserTab {
+  saved = if button is "OK" | "Dismiss" { "" } else { one_peg }
+  address = if button is "Keep mine" | "Open it" {
+    "/?line=santa_rosa.40.open.600-420-60"
+  } else {
+    "/"
+  }
+
+  tab = open_with_saved([("zigzag.plans", saved)], address: address, browser: browser)
   tab.resize(width, height)
   tab.set_frame_rate(4)
-  tab.store(:local, "zigzag.plans", if button is "OK" | "Dismiss" { "" } else { one_peg })
-  tab.visit(
-    if button is "Keep mine" | "Open it" { "/?line=santa_rosa.40.open.600-420-60" } else { "/" }
-  )
   if button == "Back to the map" { tab.click("Help") }
   wait(1s)
   tab.hover(button)
@@ -51,7 +53,7 @@ test "two presses on a button that closes something do just what one does, whate
   button = each("Keep mine", "Open it", "Back to the map", "OK", "Dismiss")
   (width, height, is_finger) = each((1440, 600, false), (390, 700, true))
   [once, twice] = [1, 2].map(times => {
-    tab = open_at(button, width, height, "pressed {times}")
+    tab = bring_up(button, width, height, "pressed {times}")
     press(tab, button, times, is_finger)
     expect not tab.is_visible(button)
     tab.screen()
