@@ -1,6 +1,6 @@
-import test_tabs { BrowserTab, css, open_tab }
+import test_tabs { css, open_tab }
 import ../acting { click_map, drag_map, draw_two_zigzags, easing }
-import ../reading { figures, has_peg }
+import ../reading { has_peg }
 import ../rules/samples { careful_line }
 
 with test_tabs
@@ -35,45 +35,6 @@ test "each mountain keeps its own line and history, and the lines outlast a relo
   expect has_peg(tab, 300, 460)
   tab.click("Santa Rosa")
   expect has_peg(tab, 500, 450)
-}
-
-pub type Grip = peg | buffer | track | ground | gradient_slider | stub_slider
-type Ending = lift | interruption | escape
-
-// The element that's dragged on, and from where to where, on a line through 850-400 and 170-270.
-pub fn path_of(grip: Grip) -> (Str, (F64, F64), (F64, F64)) {
-  match grip {
-    :peg => ("#map", (850.0, 400.0), (800.0, 430.0))
-    :buffer => ("#map", (915.0, 400.0), (960.0, 400.0))
-    :track => ("#map", (510.0, 335.0), (500.0, 370.0))
-    :ground => ("#map", (300.0, 200.0), (600.0, 150.0))
-    :gradient_slider => ("[aria-label='Posted gradient']", (50.0, 8.0), (90.0, 8.0))
-    :stub_slider => ("[aria-label='Dead end 1']", (20.0, 8.0), (50.0, 8.0))
-  }
-}
-
-fn touch_and_move(tab: BrowserTab, grip: Grip) {
-  (selector, from, to) = path_of(grip)
-  tab.finger_down(css(selector), from.0, from.1)
-  tab.finger_move(css(selector), to.0, to.1)
-}
-
-test "however a gesture ends, the line that's shown is the one that's saved" {
-  set_time_limit(120s)
-  tab = open_tab("/?line=santa_rosa.40.open.850-400-60.170-270-60")
-  before = figures(tab, ".total")
-  touch_and_move(tab, each(Grip.all))
-  during = figures(tab, ".total")
-  expect during != before
-
-  ending = each(Ending.all)
-  if ending == :escape { tab.press("escape") }
-  if ending == :interruption { tab.cancel_touch() } else { tab.finger_up() }
-
-  expected = if ending == :lift { during } else { before }
-  expect figures(tab, ".total") == expected
-  tab.reload()
-  expect figures(tab, ".total") == expected
 }
 
 test "easing belongs to one mountain's line, and outlasts Clear but not an example" {

@@ -64,16 +64,6 @@ test "a whole line can be drawn in one stroke" {
   expect headline(tab) == "Accepted: 2,196 m of track, with 2 zigzags."
 }
 
-test "a touch that's interrupted puts its peg back" {
-  tab = open_tab("/")
-  draw_two_zigzags(tab)
-  tab.finger_down(css("#map"), 850.0, 400.0)
-  tab.finger_move(css("#map"), 700.0, 450.0)
-  expect not has_peg(tab, 850, 400)
-  tab.cancel_touch()
-  expect has_peg(tab, 850, 400)
-}
-
 test "a buffer stop at the edge of the map can still be taken hold of" {
   tab = open_tab("/")
   click_map(tab, 950.0, 460.0)

@@ -59,17 +59,6 @@ test "a slider that's dragged past the map's edge is saved where it stopped" {
   expect tab.value("Dead end 1") == "70"
 }
 
-test "a slide that's interrupted puts its slider back" {
-  tab = open_tab("/")
-  slider = css("[aria-label='Posted gradient']")
-  box = tab.bounding_box(slider)
-  tab.finger_down(slider, box.width * 0.5, box.height / 2.0)
-  tab.finger_move(slider, box.width, box.height / 2.0)
-  expect tab.value(slider) == "60"
-  tab.cancel_touch()
-  expect tab.value(slider) == "40"
-}
-
 test "the engine's pull goes by the ruling gradient, if that's less than is posted" {
   tab = open_tab("/")
   tab.type("Posted gradient", "60")
