@@ -45,34 +45,41 @@ test "one mountain's unreadable line is owned up to, and is left alone until tha
   expect not tab.is_visible(notice) and gradients(tab) == ["50", "22", "50"]
 }
 
+const own_peg = `{"mountain":"santa_rosa","pegs":[{"x":500,"y":450}]}`
+
 type Encounter = on_opening | on_opening_a_link | while_open
 
 test "however saved text is met, the page either has its lines or says that it hasn't" {
   set_time_limit(120s)
+  (key, sound, notice) = each(
+    ("zigzag.plan.santa_rosa", own_peg, "{lost_lines} That goes only for Santa Rosa."),
+    ("zigzag.plans", one_peg, lost_lines),
+  )
   text = each(
-    one_peg,
+    sound,
     "",
-    one_peg.first_bytes(40),
-    one_peg.replace("santa_rosa", "everest"),
-    one_peg.replace("500", "5000"),
-    one_peg.replace("]}]", `]},{"mountain":"nevado","gradient":200}]`),
+    sound.first_bytes(40),
+    sound.replace("santa_rosa", "everest"),
+    sound.replace("500", "5000"),
+    // A second line is too steep in the older form, and has no place under one mountain's key.
+    sound.replace("450}]}", `450}]},{"mountain":"nevado","gradient":200}`),
   )
   encounter = each(Encounter.all)
   tab = match encounter {
-    :on_opening => open_with_saved([("zigzag.plans", text)])
+    :on_opening => open_with_saved([(key, text)])
     :on_opening_a_link =>
-      open_with_saved([("zigzag.plans", text)], address: "/?line=nevado.40.open.700-400-60")
+      open_with_saved([(key, text)], address: "/?line=nevado.40.open.700-400-60")
     :while_open => {
-      opened = open_with_saved([("zigzag.plans", one_peg)])
-      opened.store(:local, "zigzag.plans", text)
+      opened = open_with_saved([(key, sound)])
+      opened.store(:local, key, text)
       opened
     }
   }
 
   // A page that's already open goes on with the lines that it last read.
-  has_lines = text == one_peg or encounter == :while_open
+  has_lines = text == sound or encounter == :while_open
   tab.click("Santa Rosa")
-  expect has_peg(tab, 500, 450) == has_lines and tab.is_visible(lost_lines) == not has_lines
+  expect has_peg(tab, 500, 450) == has_lines and tab.is_visible(notice) == not has_lines
 }
 
 type Response = dismiss | agree | post | post_with_no_room | draw_in_another_tab

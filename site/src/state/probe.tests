@@ -1,8 +1,9 @@
+import json
 import test_tabs { BrowserTab, css, open_tab }
 import ../acting { click_map, easing }
 import ../reading { places_in }
 import ../rules/geometry { point }
-import ../rules/samples { careful_line }
+import ../rules/samples { careful_line, plan_in }
 
 with test_tabs
 
@@ -14,6 +15,11 @@ fn open_careful_line() -> BrowserTab {
   tab = open_tab("/?line={careful_line}")
   tab.reload()
   tab
+}
+
+fn expect_no_change(tab: BrowserTab) {
+  expect tab.is_disabled("Undo")
+  expect tab.stored(:local, "zigzag.plan.santa_rosa") == json.encode(plan_in(careful_line))
 }
 
 // The pixel of the chart that's this far along that line.
@@ -46,7 +52,6 @@ fn expect_middle_of_dead_end_1(tab: BrowserTab) {
 
 test "the mouse marks a span on the map and reads it out, until it leaves the chart" {
   tab = open_careful_line()
-  saved = tab.stored(:local, "zigzag.plans")
   expect_no_reading(tab)
   tab.point_at(css(".chart"), pixel_at(tab, 808.0), 60.0)
   expect_first_of_leg_2(tab)
@@ -58,7 +63,7 @@ test "the mouse marks a span on the map and reads it out, until it leaves the ch
 
   tab.hover("Help")
   expect_no_reading(tab)
-  expect tab.is_disabled("Undo") and tab.stored(:local, "zigzag.plans") == saved
+  expect_no_change(tab)
 }
 
 test "a finger does so on a phone, and its span stays when it's lifted" {
@@ -72,7 +77,8 @@ test "a finger does so on a phone, and its span stays when it's lifted" {
   tab.finger_move(css(".chart"), pixel_at(tab, 760.0), 60.0)
   tab.finger_up()
   expect_middle_of_dead_end_1(tab)
-  expect tab.is_disabled("Undo") and not tab.overflows_horizontally(css("html, aside, .board"))
+  expect_no_change(tab)
+  expect not tab.overflows_horizontally(css("html, aside, .board"))
 }
 
 test "the keyboard starts at the ruling span, and goes from span to span as far as either end" {
@@ -92,7 +98,7 @@ test "the keyboard starts at the ruling span, and goes from span to span as far 
 
   tab.press("tab")
   expect_no_reading(tab)
-  expect tab.is_disabled("Undo")
+  expect_no_change(tab)
 }
 
 test "the chart's arrow keys leave a selected peg where it is" {
