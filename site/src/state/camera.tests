@@ -28,3 +28,12 @@ test "a pinch zooms, and leaves alone the peg that it began on" {
   tab.finger_up(finger: 2)
   expect tab.is_enabled("Zoom out") and has_peg(tab, 400, 400) and tab.count(css(".peg")) == 1
 }
+
+test "another mountain shows its whole map" {
+  tab = open_tab("/")
+  click_map(tab, 995.0, 575.0)
+  tab.click("Zoom in")
+  expect tab.attribute(css("#map"), "viewBox") == "250 145 500 290"
+  tab.click("Infiernillo")
+  expect tab.attribute(css("#map"), "viewBox") == "0 0 1000 580"
+}

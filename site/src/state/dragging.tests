@@ -256,3 +256,16 @@ test "a slider that's moved during a finger's drag on the map saves only its own
   tab.finger_up()
   expect_shown_and_saved(tab, plan_in(two_pegs).after(:set_gradient(60)))
 }
+
+test "with no peg selected, Delete and the arrows leave a drag alone" {
+  tab = open_tab("/?line=santa_rosa.40.open.400-450-60.850-400-60.170-270-60")
+  hold_and_move(tab, [(850.0, 400.0), (750.0, 380.0)])
+  for key in ["delete", "left"] { tab.press(key) }
+  tab.point_at(css("#map"), 700.0, 370.0)
+  tab.pointer_up()
+
+  dragged = plan_in("santa_rosa.40.open.400-450-60.700-370-60.170-270-60")
+  expect_shown_and_saved(tab, dragged)
+  tab.reload()
+  expect dragged.pegs.all(peg => has_peg(tab, peg.x, peg.y)) and tab.count(css(".peg")) == 3
+}

@@ -2,7 +2,9 @@
 import test_tabs { css, open_tab, wait }
 import ../acting { click_map }
 import ../reading { has_peg }
-import ../storing { gradients, lost_lines, one_peg, open_with_saved, post, together }
+import ../storing {
+  gradients, lost_lines, mountain_shown, one_peg, open_with_saved, post, together,
+}
 
 with test_tabs
 
@@ -114,4 +116,36 @@ test "a link that's opened in another tab doesn't take away the notice of lost l
   tab = open_with_saved([("zigzag.plans", "")], address: "/?line=santa_rosa.40.open.600-420-60")
   _ = open_tab("/?line=nevado.40.open.500-440-60")
   expect tab.is_visible(lost_lines)
+}
+
+test "a line that's spoiled while the page is open stays, and is owned up to after a reload" {
+  notice = "{lost_lines} That goes only for Santa Rosa."
+  tab = open_tab("/?line=santa_rosa.40.open.500-450-60")
+  tab.store(:local, "zigzag.plan.santa_rosa", "x")
+  expect has_peg(tab, 500, 450) and not tab.screen().contains(lost_lines)
+
+  tab.reload()
+  expect tab.count(css(".peg")) == 0 and tab.is_visible(notice)
+}
+
+test "a link takes an unreadable line's place, which is set aside and owned up to once" {
+  tab = open_with_saved([("zigzag.plan.nevado", "x")], address: "/?line=nevado.40.open.500-440-60")
+  expect has_peg(tab, 500, 440) and tab.is_visible("{lost_lines} That goes only for El Nevado.")
+  expect tab.stored(:local, "zigzag.plan.nevado.unread") == "x"
+
+  tab.reload()
+  expect has_peg(tab, 500, 440) and not tab.screen().contains(lost_lines)
+}
+
+test "the notice names both lost lines, and a last mountain that's unknown means Santa Rosa" {
+  tab = open_with_saved([
+    ("zigzag.plan.santa_rosa", "x"),
+    ("zigzag.plan.nevado", "x"),
+    ("zigzag.last_changed", `"everest"`),
+    ("zigzag.plan.infiernillo", `{"mountain":"infiernillo","pegs":[{"x":400,"y":450}]}`),
+  ])
+  expect mountain_shown(tab) == "santa_rosa"
+  expect tab.is_visible("{lost_lines} That goes only for Santa Rosa and El Nevado.")
+  tab.click("Infiernillo")
+  expect has_peg(tab, 400, 450)
 }

@@ -1,7 +1,7 @@
 // Lines in the older form, which has them all under one key.
 import test_tabs { css }
 import ../acting { easing }
-import ../reading { figures, ruling }
+import ../reading { figures, has_peg, ruling }
 import ../storing { gradients, lost_lines, mountain_shown, open_with_saved, post, together }
 
 with test_tabs
@@ -24,4 +24,17 @@ test "a line that was saved before there was easing opens with it off, and is pr
   expect not tab.is_checked(easing) and not tab.is_visible(lost_lines)
   expect tab.has_text(css(".advice"), "Accepted") and figures(tab, ".total") == [55_172]
   expect ruling(tab)[0] == "Ruling gradient 5.3%" and tab.is_visible("Vicuña and 4 wagons, 64 m")
+}
+
+test "a line in the older form stays cleared, and leaves the others as they were" {
+  text = `{"plans":[{"mountain":"santa_rosa","pegs":[{"x":500,"y":450}]},{"mountain":"nevado","pegs":[{"x":700,"y":400}],"gradient":55}]}`
+  tab = open_with_saved([("zigzag.plans", text)])
+  expect mountain_shown(tab) == "nevado"
+  tab.click("Santa Rosa")
+  tab.click("Clear")
+
+  tab.reload()
+  expect mountain_shown(tab) == "santa_rosa" and tab.count(css(".peg")) == 0
+  tab.click("El Nevado")
+  expect has_peg(tab, 700, 400) and tab.value("Posted gradient") == "55"
 }

@@ -93,3 +93,9 @@ test "a click on the mine's winding wheel finishes the line" {
   click_map(tab, 811.0, 124.0)
   expect headline(tab) == "Accepted: 2,196 m of track, with 2 zigzags."
 }
+
+test "a click in the map's corner sets a peg 30 m from both edges" {
+  tab = open_tab("/")
+  click_map(tab, 995.0, 575.0)
+  expect has_peg(tab, 970, 550) and figures(tab, ".total") == [16_952]
+}

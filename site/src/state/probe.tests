@@ -138,3 +138,15 @@ test "once the line is eased, the same span climbs by just what its drag leaves"
   expect_reading(tab, "Leg 2: climb 3.7%, curve 8°, effort 4.5%")
   expect places_in(tab, ".probe-mark .span")[0] == point(836.0, 389.0)
 }
+
+test "pointing, clicking and End leave the saved text just as it was" {
+  tab = open_tab("/?line=santa_rosa.40.joined.850-400-60.170-270-60")
+  tab.reload()
+  saved = tab.stored(:local, "zigzag.plan.santa_rosa") else panic("the line wasn't saved")
+  tab.point_at(css(".chart"), 200.0, 60.0)
+  tab.pointer_down()
+  tab.pointer_up()
+  tab.press("end")
+  expect tab.has_text(css(".readout"), "Leg 3") and tab.is_disabled("Undo")
+  expect tab.stored(:local, "zigzag.plan.santa_rosa") == saved
+}

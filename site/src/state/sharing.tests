@@ -51,6 +51,14 @@ test "a link asks before it replaces someone's own line" {
   expect has_peg(tab, 500, 450)
 }
 
+test "a link to the line that's already there asks nothing, and adds no step to Undo" {
+  address = "/?line=santa_rosa.40.joined.850-400-60.170-270-60"
+  tab = open_tab(address)
+  tab.visit(address)
+  expect tab.count(css("dialog")) == 0
+  expect figures(tab, ".total") == [146_178] and tab.is_disabled("Undo")
+}
+
 test "a double click answers a link's question, and sets no peg behind it" {
   (answer, x, y) = each(("Keep mine", 400, 450), ("Open it", 600, 420))
   tab = open_tab("/")
