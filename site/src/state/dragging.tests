@@ -269,3 +269,13 @@ test "with no peg selected, Delete and the arrows leave a drag alone" {
   tab.reload()
   expect dragged.pegs.all(peg => has_peg(tab, peg.x, peg.y)) and tab.count(css(".peg")) == 3
 }
+
+test "an arrow moves the selected peg while a slider is held, but only the map has a crosshair" {
+  tab = open_tab("/?line={two_pegs}")
+  click_map(tab, 170.0, 270.0)
+  tab.press("left")
+  expect has_peg(tab, 165, 270) and tab.count(css(".crosshair")) == 1
+
+  interrupt(tab, :mouse, :gradient_slider, "left")
+  expect has_peg(tab, 160, 270) and tab.count(css(".crosshair")) == 0
+}

@@ -36,6 +36,17 @@ test "a line that there was no room for is saved at the next change, on any moun
   expect gradients(tab) == ["50", "40", "30"]
 }
 
+test "trying again doesn't erase what another tab has saved on that mountain meanwhile" {
+  tab = open_tab("/")
+  tab.set_storage_full(true)
+  post(tab, :santa_rosa, 50)
+  tab.set_storage_full(false)
+  post(open_tab("/"), :santa_rosa, 25)
+  post(tab, :nevado, 30)
+  tab.reload()
+  expect gradients(tab) == ["25", "40", "30"]
+}
+
 test "drawing goes on when the browser has no room to save" {
   tab = open_tab("/")
   tab.set_storage_full(true)

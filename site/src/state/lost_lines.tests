@@ -149,3 +149,10 @@ test "the notice names both lost lines, and a last mountain that's unknown means
   tab.click("Infiernillo")
   expect has_peg(tab, 400, 450)
 }
+
+test "undoing a link's line is a change, and takes the notice away" {
+  tab = open_with_saved([("zigzag.plans", "")], address: "/?line=santa_rosa.40.open.600-420-60")
+  expect tab.is_visible(lost_lines)
+  tab.click("Undo")
+  expect not tab.is_visible(lost_lines)
+}

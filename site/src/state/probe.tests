@@ -117,6 +117,18 @@ test "the span is let go on Escape, when the line changes, and when the train se
   expect_no_reading(tab)
 }
 
+test "the span stays marked through a change that's refused, which cancels only a drag" {
+  tab = open_tab("/?line=santa_rosa.40.open.170-490-60.850-400-60")
+  click_map(tab, 170.0, 490.0)
+  tab.point_at(css(".chart"), 50.0, 60.0)
+  tab.press("left")
+  expect tab.is_visible("A stretch of track has to be at least 40 m long.")
+  expect tab.count(css(".readout")) == 1
+
+  tab.press("right")
+  expect_no_reading(tab)
+}
+
 test "there's nothing to read where there's no track" {
   tab = open_tab("/")
   tab.press_in(css(".chart"), "right")
