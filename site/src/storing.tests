@@ -9,7 +9,11 @@ pub const one_peg = `{"plans":[{"mountain":"santa_rosa","pegs":[{"x":500,"y":450
 pub const together = `{"plans":[{"mountain":"santa_rosa","gradient":21},{"mountain":"nevado","gradient":23},{"mountain":"infiernillo","gradient":22}]}`
 
 // Opens the page in a browser that has each of these texts under its key.
-pub fn open_with_saved(saved: [(Str, Str)], address: Str = "/", browser: Str = "tab") -> BrowserTab {
+pub fn open_with_saved(
+  saved: [(Str, Str)],
+  address: Str = "/",
+  browser: Str = "tab",
+) -> BrowserTab {
   tab = open_blank_tab(browser: browser)
   for (key, text) in saved { tab.store(:local, key, text) }
   tab.visit(address)
