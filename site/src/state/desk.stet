@@ -5,15 +5,12 @@ import ../rules/mountains { Mountain }
 import ../rules/plan { Change, Plan }
 import ../rules/survey { Survey }
 import ../words
-import ./drawer { saved_plans }
+import ./drawer { Source, saved_plans }
 
 live saved = saved_plans(on.outside_change: take_in_outside_change(value))
 
 pub var mountain = @saved.last_changed
 var histories = Map<Mountain, History<Plan>>()
-
-// Whether someone has changed a line here, or dismissed the notice of lost ones.
-var has_moved_on = false
 
 // What's shown during a drag. Only that drag can change it, or have it replace the kept plan.
 var draft: Plan? = none
@@ -86,49 +83,32 @@ pub fn settle() {
 pub fn go_back() {
   var restored = copy @kept
   if edit @histories.get(@mountain) is some(history) { history.undo(edit restored) }
-  save(restored)
+  save(restored, :person)
 }
 
 pub fn go_forward() {
   var restored = copy @kept
   if edit @histories.get(@mountain) is some(history) { history.redo(edit restored) }
-  save(restored)
+  save(restored, :person)
 }
 
-pub fn keep(changed: Plan) {
+pub fn keep(changed: Plan, source: Source = :person) {
   before = @kept
   if changed != before {
     @histories.get_or_insert(@mountain, History<Plan>.new()).record(before)
   }
 
-  save(changed)
+  save(changed, source)
 }
 
-// A link's line is saved as the page opens, before anyone could have read about their own.
-pub fn keep_from_link(sent: Plan) {
-  had_moved_on = copy @has_moved_on
-  keep(sent)
-  @has_moved_on = had_moved_on
-}
-
-fn save(changed: Plan) {
+fn save(changed: Plan, source: Source) {
   settle()
   if changed == @kept { return }
-  @has_moved_on = true
-  @saved.save(changed)
+  @saved.save(changed, source)
 }
 
 // Undo mustn't erase the other tab's work. Whatever is going on at the other mountains carries on.
 fn take_in_outside_change(place: Mountain) {
   _ = @histories.swap_remove(place)
   if place == @mountain { settle() }
-}
-
-// Stopping this takes its toast away.
-task own_up_to_lost_lines {
-  run while not @has_moved_on and not @saved.lost.is_empty()
-
-  notice = words.lost_lines(@saved.lost)
-  _ = await toasts.show_with_button(notice, "OK", kind: :warning, duration: 0s)
-  @has_moved_on = true
 }

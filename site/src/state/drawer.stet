@@ -1,9 +1,14 @@
-// The plans that are saved in the browser.
+// The plans that are saved in the browser, and the notice of any that couldn't be read.
 import storage
+import widgets/toasts
 import ../rules/mountains { Mountain }
 import ../rules/plan { Plan }
+import ../words
 import ./folder { folder }
 import ./older_save { older_plans }
+
+// What a change comes from.
+pub type Source = person | link
 
 // `on.outside_change` is told of each mountain that another tab has changed.
 pub helper saved_plans(on.outside_change: Mountain) {
@@ -20,18 +25,22 @@ pub helper saved_plans(on.outside_change: Mountain) {
   // What each mountain has while its folder is empty. This is settled as the page opens.
   var fallbacks = Mountain.all.map(place => read_fallback(place))
 
-  // The mountains that opened blank because saved text couldn't be read.
-  pub var lost = Mountain.all.filter(place => @folders.plan_on(place) is none and is_spoiled(place))
+  // The mountains that opened blank because saved text couldn't be read. The notice shows for just
+  // as long as any is left here.
+  var lost = Mountain.all.filter(place => @folders.plan_on(place) is none and is_spoiled(place))
 
   pub fn plan_on(place: Mountain) -> Plan { @folders.plan_on(place) else @fallbacks[Int(place)] }
 
-  pub fn save(changed: Plan) {
+  pub fn save(changed: Plan, source: Source) {
     for place in Mountain.all {
       if place == changed.mountain { @folders.save(changed) } else { @folders.retry(place) }
     }
 
     @latest.set(changed.mountain)
     @older.set_aside_if_unreadable(changed)
+
+    // A link's line is saved as the page opens, before anyone could have read the notice.
+    if source == :person { @lost = [] }
   }
 
   // Whether any text that might have this mountain's plan can't be read.
@@ -46,5 +55,13 @@ pub helper saved_plans(on.outside_change: Mountain) {
   fn take_in(place: Mountain) {
     @lost.retain(other => other != place)
     on.outside_change(place)
+  }
+
+  // Stopping this takes its toast away.
+  task own_up_to_lost_lines {
+    run while not @lost.is_empty()
+
+    _ = await toasts.show_with_button(words.lost_lines(@lost), "OK", kind: :warning, duration: 0s)
+    @lost = []
   }
 }
