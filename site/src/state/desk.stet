@@ -1,16 +1,15 @@
 // The plans on the drawing board, one for each mountain. They're saved in the browser.
-import extra/undo { History }
 import widgets/toasts
 import ../rules/mountains { Mountain }
 import ../rules/plan { Change, Plan }
 import ../rules/survey { Survey }
 import ../words
 import ./drawer { Source, saved_plans }
+import ./history
 
 live saved = saved_plans(on.outside_change: take_in_outside_change(value))
 
 pub var mountain = @saved.last_changed
-var histories = Map<Mountain, History<Plan>>()
 
 // What's shown during a drag. Only that drag can change it, or have it replace the kept plan.
 var draft: Plan? = none
@@ -30,8 +29,8 @@ live kept = @saved.plan_on(@mountain)
 pub live current = @draft else @kept
 pub live line = Survey(@current)
 pub live stars = Map.of(Mountain.all, place => (place, Survey(@saved.plan_on(place)).stars()))
-pub live can_undo = @histories.get(@mountain)?.can_undo() else false
-pub live can_redo = @histories.get(@mountain)?.can_redo() else false
+pub live can_undo = history.can_undo(@mountain)
+pub live can_redo = history.can_redo(@mountain)
 
 pub fn open(chosen: Mountain) {
   settle()
@@ -80,24 +79,11 @@ pub fn settle() {
   @edition += 1
 }
 
-pub fn go_back() {
-  var restored = copy @kept
-  if edit @histories.get(@mountain) is some(history) { history.undo(edit restored) }
-  save(restored, :person)
-}
-
-pub fn go_forward() {
-  var restored = copy @kept
-  if edit @histories.get(@mountain) is some(history) { history.redo(edit restored) }
-  save(restored, :person)
-}
+pub fn undo() { save(history.step(:back, @kept), :person) }
+pub fn redo() { save(history.step(:forward, @kept), :person) }
 
 pub fn keep(changed: Plan, source: Source = :person) {
-  before = @kept
-  if changed != before {
-    @histories.get_or_insert(@mountain, History<Plan>.new()).record(before)
-  }
-
+  if changed != @kept { history.record(@kept) }
   save(changed, source)
 }
 
@@ -109,6 +95,6 @@ fn save(changed: Plan, source: Source) {
 
 // Undo mustn't erase the other tab's work. Whatever is going on at the other mountains carries on.
 fn take_in_outside_change(place: Mountain) {
-  _ = @histories.swap_remove(place)
+  history.forget(place)
   if place == @mountain { settle() }
 }

@@ -23,8 +23,8 @@ var listener = shortcuts.Listener()
 pub fn press_on_page(event: KeyEvent) {
   shortcut = @listener.press(event, commands) else return
   match shortcut {
-    :undo => desk.go_back()
-    :redo => desk.go_forward()
+    :undo => desk.undo()
+    :redo => desk.redo()
     :remove_peg => remove_selected()
     :let_go => desk.settle()
     :run_train => ride.start()

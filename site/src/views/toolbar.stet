@@ -8,10 +8,10 @@ pub view Toolbar() {
   var shows_help = false
 
   <div class="tools">
-    <button class="ghost" disabled={not desk.can_undo} on.click={desk.go_back()}>
+    <button class="ghost" disabled={not desk.can_undo} on.click={desk.undo()}>
       <Icon name={icons.undo_2}/><span>"Undo"</span>
     </button>
-    <button class="ghost" disabled={not desk.can_redo} on.click={desk.go_forward()}>
+    <button class="ghost" disabled={not desk.can_redo} on.click={desk.redo()}>
       <Icon name={icons.redo_2}/><span>"Redo"</span>
     </button>
     <button class="ghost" disabled={desk.current.is_blank()} on.click={desk.make(:clear)}>
