@@ -4,29 +4,18 @@ import ../rules/mountains { Mountain }
 import ../rules/plan { Change, Plan }
 import ../rules/survey { Survey }
 import ../words
+import ./dragging
 import ./drawer { Source, saved_plans }
 import ./history
+import ./selection
 
 live saved = saved_plans(on.outside_change: take_in_outside_change(value))
 
 pub var mountain = @saved.last_changed
 
-// What's shown during a drag. Only that drag can change it, or have it replace the kept plan.
-var draft: Plan? = none
-
-// One drag goes on at a time, and once it has been canceled, nothing that it asks for is done.
-pub type Drag { number: Int }
-
-var drag_number = 0
-
-pub var selected: Int? = none
-
-// This goes up each time the desk is settled, so that what points at the line can let go of it.
-pub var edition = 0
-
 live kept = @saved.plan_on(@mountain)
 
-pub live current = @draft else @kept
+pub live current = dragging.draft else @kept
 pub live line = Survey(@current)
 pub live stars = Map.of(Mountain.all, place => (place, Survey(@saved.plan_on(place)).stars()))
 pub live can_undo = history.can_undo(@mountain)
@@ -38,7 +27,7 @@ pub fn open(chosen: Mountain) {
 }
 
 pub fn make(change: Change) {
-  cancel_drag()
+  dragging.cancel()
   changed = @kept.after(change) catch refusal {
     toasts.show(words.refusal(refusal), kind: :warning)
     return
@@ -47,36 +36,10 @@ pub fn make(change: Change) {
   keep(changed)
 }
 
-pub fn begin_drag() -> Drag {
-  cancel_drag()
-  Drag { number: @drag_number }
-}
-
-pub fn is_under_way(drag: Drag) -> Bool { drag.number == @drag_number }
-
-// A change that's refused leaves the draft where it was last allowed, and returns false.
-pub fn try_out(drag: Drag, change: Change) -> ignorable Bool {
-  if not is_under_way(drag) { return false }
-  @draft = @current.after(change) catch _ { return false }
-  true
-}
-
-pub fn finish(drag: Drag) {
-  if is_under_way(drag) { keep(@current) }
-}
-
-pub fn cancel_drag() {
-  @draft = none
-  @drag_number += 1
-}
-
-pub fn select(peg: Int) { @selected = peg }
-
 // Drops whatever is half done.
 pub fn settle() {
-  cancel_drag()
-  @selected = none
-  @edition += 1
+  dragging.cancel()
+  selection.clear()
 }
 
 pub fn undo() { save(history.step(:back, @kept), :person) }

@@ -5,8 +5,10 @@ import ../rules/picking { target_at }
 import ../rules/plan { peg_near }
 import ./camera
 import ./desk
+import ./dragging
 import ./pointer
 import ./ride
+import ./selection
 
 pub type Shortcut = undo | redo | remove_peg | let_go | run_train
 
@@ -32,7 +34,7 @@ pub fn press_on_page(event: KeyEvent) {
 }
 
 fn remove_selected() {
-  if desk.selected is some(peg) { desk.make(:remove(peg)) }
+  if selection.peg is some(peg) { desk.make(:remove(peg)) }
 }
 
 // The crosshair moves this many meters at a time, so it can always be brought this near a peg.
@@ -66,17 +68,17 @@ fn tap_at_crosshair() {
   if @crosshair is none { return }
 
   // It has to be aimed at the line as it was before any drag.
-  desk.cancel_drag()
+  dragging.cancel()
   if @aim is some((target, at)) { pointer.tap(target, at) }
 }
 
 // This moves the selected peg if there is one, and otherwise the crosshair.
 fn shift_by(offset: Point) {
-  if desk.selected is some(peg) {
+  if selection.peg is some(peg) {
     // A drag may have moved the peg, or put another in before it.
-    desk.cancel_drag()
+    dragging.cancel()
     desk.make(:move(peg, desk.current.pegs[peg].place() + offset / 2.0))
-    desk.select(peg)
+    selection.choose_peg(peg)
     @crosshair = desk.current.pegs[peg].place()
   } else {
     @crosshair = peg_near((@crosshair else desk.current.railhead()) + offset).place()

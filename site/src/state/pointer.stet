@@ -3,8 +3,10 @@ import extra/gestures
 import ../rules/geometry { Point, distance }
 import ../rules/picking { Target, is_at_mine, target_at }
 import ./camera { meters_a_pixel, place_of }
-import ./desk { Drag }
+import ./desk
+import ./dragging { Drag }
 import ./ride
+import ./selection
 
 // A line that's drawn freehand gets a peg each time the pointer is this many meters from the last.
 const freehand_step = 70.0
@@ -24,7 +26,7 @@ pub live aim = if @resting is some((at, radius)) {
 }
 
 // A press is void once its drag has been canceled, since its peg may have gone.
-live held = if @press is some(press) and desk.is_under_way(press.drag) { @press } else { none }
+live held = if @press is some(press) and dragging.is_under_way(press.drag) { @press } else { none }
 
 fn radius_of(event: PointerEvent) -> F64 {
   pixels = if event.touch { 16.0 } else { 12.0 }
@@ -35,7 +37,7 @@ pub fn down(event: PointerEvent) {
   if event.button != 0 { return }
   @pointers.press(event)
   if @pointers.count() > 1 { return let_go() }
-  drag = desk.begin_drag()
+  drag = dragging.begin()
   target = target_at(desk.line, place_of(event), radius_of(event))
   @press = Press { target, from: place_of(event), drag }
 }
@@ -59,10 +61,10 @@ pub fn up(event: PointerEvent) {
 
   is_stroke = ended.target is :mine or (ended.target is :ground and not camera.is_zoomed)
   if is_stroke and is_at_mine(desk.current, place_of(event)) {
-    desk.try_out(ended.drag, :set_joined(true))
+    dragging.try_out(ended.drag, :set_joined(true))
   }
 
-  desk.finish(ended.drag)
+  dragging.finish(ended.drag)
 }
 
 pub fn leave() { @resting = none }
@@ -81,7 +83,7 @@ pub fn tap(target: Target, at: Point) {
   match target {
     :peg(peg) => {
       ride.stop()
-      desk.select(peg)
+      selection.choose_peg(peg)
     }
     :track(peg) => desk.make(:insert(peg, at))
     :mine => desk.make(:set_joined(true))
@@ -92,12 +94,12 @@ pub fn tap(target: Target, at: Point) {
 
 fn drag_to(began: Press, at: Point) {
   match began.target {
-    :peg(peg) => desk.try_out(began.drag, :move(peg, at))
+    :peg(peg) => dragging.try_out(began.drag, :move(peg, at))
     :buffer(stub) => {
       pulled = (at - began.from).dot(stub.direction).round().to_int_clamped()
-      desk.try_out(began.drag, :set_stub(stub.peg, stub.length_near(stub.length + pulled)))
+      dragging.try_out(began.drag, :set_stub(stub.peg, stub.length_near(stub.length + pulled)))
     }
-    :track(peg) => if desk.try_out(began.drag, :insert(peg, at)) {
+    :track(peg) => if dragging.try_out(began.drag, :insert(peg, at)) {
       @press = Press { ..began, target: :peg(peg) }
     }
     :ground => continue_stroke(began.drag, at)
@@ -110,5 +112,5 @@ fn continue_stroke(drag: Drag, at: Point) {
 
   // The stroke leaves room for the last stretch, so that it can always be joined to the mine.
   if distance(at, desk.mountain.mine()) < freehand_step { return }
-  desk.try_out(drag, :insert(desk.current.pegs.size, at))
+  dragging.try_out(drag, :insert(desk.current.pegs.size, at))
 }

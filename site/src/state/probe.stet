@@ -2,28 +2,19 @@
 import widgets/list_keys
 import ../drawing/chart { chart_of }
 import ./desk
+import ./selection
 
 // A long stride is this many spans.
 const long_stride = 10
 
-// `along` is in meters from the station, and `edition` is the desk's when it was pointed at.
-data Spot { along: Size, edition: Int }
+pub live span = if selection.spot is some(along) { desk.line.rails.span_at(along) } else { none }
 
-var spot: Spot? = none
-
-// A spot is void once the desk has been settled, since it may be on another line.
-live held = if @spot?.edition == desk.edition { @spot } else { none }
-
-pub live span = if @held is some(held) { desk.line.rails.span_at(held.along) } else { none }
-
-fn point_at(along: Size) { @spot = Spot { along, edition: desk.edition } }
-
-pub fn let_go() { @spot = none }
+pub fn let_go() { selection.choose_spot(none) }
 
 // A pointer that's dragged off either side of the chart stays at that end.
 pub fn follow(event: PointerEvent) {
   length = chart_of(desk.line).length
-  point_at((event.x / event.width * F64(length)).floor().to_int_clamped(0, length - 1))
+  selection.choose_spot((event.x / event.width * F64(length)).floor().to_int_clamped(0, length - 1))
 }
 
 // A finger leaves as soon as it's lifted, which is just when its span can be seen.
@@ -34,7 +25,9 @@ pub fn leave(event: PointerEvent) {
 // The keyboard starts at the ruling span, unless a pointer has chosen a place.
 pub fn take_focus() {
   rails = desk.line.rails
-  if @held is none and rails.ruling_span() is some(ruling) { point_at(rails.start_of(ruling)) }
+  if selection.spot is none and rails.ruling_span() is some(ruling) {
+    selection.choose_spot(rails.start_of(ruling))
+  }
 }
 
 pub fn press(event: KeyEvent) {
@@ -53,6 +46,6 @@ pub fn press(event: KeyEvent) {
     :last => last
   }
 
-  point_at(rails.start_of(to.clamp(0, last)))
+  selection.choose_spot(rails.start_of(to.clamp(0, last)))
   event.prevent_default()
 }

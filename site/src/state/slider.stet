@@ -1,7 +1,9 @@
 // What the pointer and the keys do on a slider.
 import ../rules/plan { Change }
-import ./desk { Drag }
+import ./desk
+import ./dragging { Drag }
 import ./keyboard
+import ./selection
 
 // The browser moves a slider by these.
 const own_keys = [
@@ -13,15 +15,15 @@ pub helper grip() {
   var drag: Drag? = none
 
   pub fn down(event: PointerEvent) {
-    if event.button == 0 { @drag = desk.begin_drag() }
+    if event.button == 0 { @drag = dragging.begin() }
   }
 
   pub fn slide(change: Change) {
-    if @drag is some(drag) { desk.try_out(drag, change) } else { desk.make(change) }
+    if @drag is some(drag) { dragging.try_out(drag, change) } else { desk.make(change) }
   }
 
   pub fn up() {
-    if @drag.take() is some(drag) { desk.finish(drag) }
+    if @drag.take() is some(drag) { dragging.finish(drag) }
   }
 
   pub fn cancel() {
@@ -30,10 +32,10 @@ pub helper grip() {
   }
 
   pub fn press(event: KeyEvent) {
-    if own_keys.has(event.key) { desk.cancel_drag() }
+    if own_keys.has(event.key) { dragging.cancel() }
 
     // A drag takes the focus from the map, but not the selected peg's keys.
-    if @drag is not none and desk.selected is not none {
+    if @drag is not none and selection.peg is not none {
       keyboard.press_on_map(event)
       keyboard.hide_crosshair()
     }

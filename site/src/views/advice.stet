@@ -3,6 +3,7 @@ import icons { Icon }
 import ../rules/examples { example_for }
 import ../state/desk
 import ../state/ride
+import ../state/selection
 import ../words
 
 live leg = ride.snapshot?.leg
@@ -33,7 +34,7 @@ pub view AdviceBar() {
 }
 
 view DrawingButtons() {
-  if desk.selected is some(peg) {
+  if selection.peg is some(peg) {
     <button on.click={desk.make(:remove(peg))}>"Remove peg"</button>
   } else if desk.current.is_joined {
     <button on.click={desk.make(:set_joined(false))}>"Keep drawing"</button>

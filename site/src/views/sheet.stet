@@ -6,6 +6,7 @@ import ../state/keyboard
 import ../state/pointer
 import ../state/probe
 import ../state/ride
+import ../state/selection
 import ./hints { Crosshair, Guides, NextStretch }
 import ./landmarks { Landmarks }
 import ./landscape { Landscape }
@@ -46,7 +47,7 @@ pub view MapSheet() {
       on.pointercancel={pointer.cancel(event)}
     >
       <Guides line={desk.line}/>
-      <Railway line={desk.line} selected={desk.selected}/>
+      <Railway line={desk.line} selected={selection.peg}/>
       <Landmarks mountain={desk.mountain}/>
       <RulingMark rails={desk.line.rails}/>
       if probe.span is some(i) { <ProbeMark span={desk.line.rails.spans[i]}/> }
