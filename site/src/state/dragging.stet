@@ -31,5 +31,5 @@ pub fn try_out(drag: Drag, change: Change) -> ignorable Bool {
 }
 
 pub fn finish(drag: Drag) {
-  if is_under_way(drag) { desk.keep(desk.current) }
+  if is_under_way(drag) { desk.replace_plan(desk.current) }
 }

@@ -28,13 +28,13 @@ pub fn press_on_page(event: KeyEvent) {
     :undo => desk.undo()
     :redo => desk.redo()
     :remove_peg => remove_selected()
-    :let_go => desk.settle()
+    :let_go => desk.let_go_of_everything()
     :run_train => ride.start()
   }
 }
 
 fn remove_selected() {
-  if selection.peg is some(peg) { desk.make(:remove(peg)) }
+  if selection.peg is some(peg) { desk.apply(:remove(peg)) }
 }
 
 // The crosshair moves this many meters at a time, so it can always be brought this near a peg.
@@ -77,7 +77,7 @@ fn shift_by(offset: Point) {
   if selection.peg is some(peg) {
     // A drag may have moved the peg, or put another in before it.
     dragging.cancel()
-    desk.make(:move(peg, desk.current.pegs[peg].place() + offset / 2.0))
+    desk.apply(:move(peg, desk.current.pegs[peg].place() + offset / 2.0))
     selection.choose_peg(peg)
     @crosshair = desk.current.pegs[peg].place()
   } else {

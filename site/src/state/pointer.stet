@@ -76,7 +76,7 @@ pub fn cancel(event: PointerEvent) {
 
 fn let_go() {
   @press = none
-  desk.settle()
+  desk.let_go_of_everything()
 }
 
 pub fn tap(target: Target, at: Point) {
@@ -85,10 +85,10 @@ pub fn tap(target: Target, at: Point) {
       ride.stop()
       selection.choose_peg(peg)
     }
-    :track(peg) => desk.make(:insert(peg, at))
-    :mine => desk.make(:set_joined(true))
-    :ground if not desk.current.is_joined => desk.make(:insert(desk.current.pegs.size, at))
-    :ground | :buffer(_) => desk.settle()
+    :track(peg) => desk.apply(:insert(peg, at))
+    :mine => desk.apply(:set_joined(true))
+    :ground if not desk.current.is_joined => desk.apply(:insert(desk.current.pegs.size, at))
+    :ground | :buffer(_) => desk.let_go_of_everything()
   }
 }
 

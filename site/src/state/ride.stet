@@ -16,7 +16,7 @@ pub live has_arrived = @trip is some(trip) and @seconds >= trip.seconds()
 pub live snapshot = @trip?.snapshot(@seconds)
 
 pub fn start() {
-  desk.settle()
+  desk.let_go_of_everything()
   line = desk.line
   if line.verdict is not :accepted { return }
   @trip = Journey(line)

@@ -29,7 +29,7 @@ task open_link {
 
   desk.open(sent.mountain)
   if desk.current.is_blank() or desk.current == sent or await agrees_to_replace() {
-    desk.keep(sent, source: :link)
+    desk.replace_plan(sent, source: :link)
   }
 }
 

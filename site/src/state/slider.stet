@@ -19,7 +19,7 @@ pub helper grip() {
   }
 
   pub fn slide(change: Change) {
-    if @drag is some(drag) { dragging.try_out(drag, change) } else { desk.make(change) }
+    if @drag is some(drag) { dragging.try_out(drag, change) } else { desk.apply(change) }
   }
 
   pub fn up() {
@@ -28,7 +28,7 @@ pub helper grip() {
 
   pub fn cancel() {
     @drag = none
-    desk.settle()
+    desk.let_go_of_everything()
   }
 
   pub fn press(event: KeyEvent) {

@@ -35,13 +35,13 @@ pub view AdviceBar() {
 
 view DrawingButtons() {
   if selection.peg is some(peg) {
-    <button on.click={desk.make(:remove(peg))}>"Remove peg"</button>
+    <button on.click={desk.apply(:remove(peg))}>"Remove peg"</button>
   } else if desk.current.is_joined {
-    <button on.click={desk.make(:set_joined(false))}>"Keep drawing"</button>
+    <button on.click={desk.apply(:set_joined(false))}>"Keep drawing"</button>
   } else if desk.current.is_blank() {
-    <button on.click={desk.keep(example_for(desk.mountain))}>"Show an example"</button>
+    <button on.click={desk.replace_plan(example_for(desk.mountain))}>"Show an example"</button>
   } else {
-    <button on.click={desk.make(:set_joined(true))}>"Join to the mine"</button>
+    <button on.click={desk.apply(:set_joined(true))}>"Join to the mine"</button>
   }
   if desk.line.verdict is :accepted {
     <button class="primary" on.click={ride.start()}>

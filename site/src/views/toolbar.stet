@@ -14,7 +14,7 @@ pub view Toolbar() {
     <button class="ghost" disabled={not desk.can_redo} on.click={desk.redo()}>
       <Icon name={icons.redo_2}/><span>"Redo"</span>
     </button>
-    <button class="ghost" disabled={desk.current.is_blank()} on.click={desk.make(:clear)}>
+    <button class="ghost" disabled={desk.current.is_blank()} on.click={desk.apply(:clear)}>
       <Icon name={icons.eraser}/><span>"Clear"</span>
     </button>
     <button class="ghost" disabled={desk.current.is_blank()} on.click={sharing.copy_link()}>

@@ -56,7 +56,7 @@ view GradientLimit(line: Survey) {
     change_to={value => Gradient.of(value).map(gradient => Change.set_gradient(gradient))}
   />
   <label>
-    <input type="checkbox" checked={line.plan.is_eased} on.change={desk.make(:set_eased(checked))}/>
+    <input type="checkbox" checked={line.plan.is_eased} on.change={desk.apply(:set_eased(checked))}/>
     "Ease the gradient on curves"
   </label>
   if line.rails.ruling_span() is some(span) {
