@@ -46,22 +46,51 @@ pub live aim = @crosshair.map(at => (target_at(desk.line, at, step), at))
 
 pub fn hide_crosshair() { @crosshair = none }
 
-pub fn press_on_map(event: KeyEvent) {
-  if event.ctrl or event.meta or event.alt { return }
+type DrawingKey = arrow(offset: Point) | enter | backspace
+
+// Takes a key for drawing, if it's one of those, so that the browser does nothing with it.
+fn take_key(event: KeyEvent) -> DrawingKey? {
+  if event.ctrl or event.meta or event.alt { return none }
   stride = if event.shift { 5.0 * step } else { step }
-  match event.key {
-    "ArrowLeft" => shift_by(point(-stride, 0.0))
-    "ArrowRight" => shift_by(point(stride, 0.0))
-    "ArrowUp" => shift_by(point(0.0, -stride))
-    "ArrowDown" => shift_by(point(0.0, stride))
-    "Enter" => tap_at_crosshair()
-    "Backspace" => remove_selected()
-    else => return
+  key: DrawingKey = match event.key {
+    "ArrowLeft" => :arrow(point(-stride, 0.0))
+    "ArrowRight" => :arrow(point(stride, 0.0))
+    "ArrowUp" => :arrow(point(0.0, -stride))
+    "ArrowDown" => :arrow(point(0.0, stride))
+    "Enter" => :enter
+    "Backspace" => :backspace
+    else => return none
   }
 
-  // A pointer that's been left on the map gives way to the crosshair, until it moves again.
+  // A pointer that's been left on the map gives way to the keys, until it moves again.
   pointer.leave()
   event.prevent_default()
+  key
+}
+
+// The arrows move the selected peg if there is one, and the crosshair goes with it.
+pub fn press_on_map(event: KeyEvent) {
+  key = take_key(event) else return
+  match key {
+    :arrow(offset) => {
+      at = if selection.peg is some(peg) { nudge(peg, offset) } else { beside_crosshair(offset) }
+      @crosshair = at
+      camera.center_on(at)
+    }
+    :enter => tap_at_crosshair()
+    :backspace => remove_selected()
+  }
+}
+
+// Just the selected peg's keys, for when the map hasn't the focus and so has no crosshair.
+pub fn press_on_selected_peg(event: KeyEvent) {
+  peg = selection.peg else return
+  key = take_key(event) else return
+  match key {
+    :arrow(offset) => camera.center_on(nudge(peg, offset))
+    :enter => {}
+    :backspace => remove_selected()
+  }
 }
 
 fn tap_at_crosshair() {
@@ -72,17 +101,15 @@ fn tap_at_crosshair() {
   if @aim is some((target, at)) { pointer.tap(target, at) }
 }
 
-// This moves the selected peg if there is one, and otherwise the crosshair.
-fn shift_by(offset: Point) {
-  if selection.peg is some(peg) {
-    // A drag may have moved the peg, or put another in before it.
-    dragging.cancel()
-    desk.apply(:move(peg, desk.current.pegs[peg].place() + offset / 2.0))
-    selection.choose_peg(peg)
-    @crosshair = desk.current.pegs[peg].place()
-  } else {
-    @crosshair = peg_near((@crosshair else desk.current.railhead()) + offset).place()
-  }
+fn beside_crosshair(offset: Point) -> Point {
+  peg_near((@crosshair else desk.current.railhead()) + offset).place()
+}
 
-  if @crosshair is some(at) { camera.center_on(at) }
+// Moves a peg half as far as the crosshair would go, and returns where it ends up.
+fn nudge(peg: Int, offset: Point) -> Point {
+  // A drag may have moved the peg, or put another in before it.
+  dragging.cancel()
+  desk.apply(:move(peg, desk.current.pegs[peg].place() + offset / 2.0))
+  selection.choose_peg(peg)
+  desk.current.pegs[peg].place()
 }

@@ -3,7 +3,6 @@ import ../rules/plan { Change }
 import ./desk
 import ./dragging { Drag }
 import ./keyboard
-import ./selection
 
 // The browser moves a slider by these.
 const own_keys = [
@@ -35,9 +34,6 @@ pub helper grip() {
     if own_keys.has(event.key) { dragging.cancel() }
 
     // A drag takes the focus from the map, but not the selected peg's keys.
-    if @drag is not none and selection.peg is not none {
-      keyboard.press_on_map(event)
-      keyboard.hide_crosshair()
-    }
+    if @drag is not none { keyboard.press_on_selected_peg(event) }
   }
 }
