@@ -47,7 +47,7 @@ test "a line that crosses itself is refused, and the place is ringed" {
   tab = open_tab("/")
   for (x, y) in [(600.0, 490.0), (400.0, 300.0), (400.0, 540.0)] { click_map(tab, x, y) }
   expect headline(tab) == "Refused: the line runs into itself."
-  expect tab.count(css(".collision")) == 1
+  expect tab.count(css(".fault")) == 1
 }
 
 test "a peg that's too near the last one is refused" {

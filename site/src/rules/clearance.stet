@@ -1,6 +1,6 @@
 // Finds where a line runs into itself.
 import ./geometry { Point, distance_to_line }
-import ./track { Section, Span, longest_span }
+import ./track { Section, Span, longest_span, reach_of_two_spans }
 
 // Two tracks have to be this many meters apart.
 const clearance = 6.0
@@ -23,7 +23,7 @@ pub fn find_collision(spans: [Span]) -> Point? {
   }
 
   // In order from west to east, each piece need only be compared with the next few.
-  window = 2.0 * F64(longest_span + 1) + clearance
+  window = reach_of_two_spans + clearance
   pieces.sort_with((a, b) => a.span.from.at.x < b.span.from.at.x)
   for i, piece in pieces {
     for other in pieces[i + 1..] {

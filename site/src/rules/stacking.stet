@@ -1,7 +1,7 @@
 // Finds where one leg lies on top of another, as they draw apart from the switch that they share.
 import ./geometry { Point, distance }
 import ./profile { Profile }
-import ./track { longest_span }
+import ./track { reach_of_two_spans }
 
 // Tracks that are less than this many meters apart are on one bed.
 pub const shared_bed = 2.0
@@ -66,7 +66,7 @@ fn stack_between(rails: Profile, i: Int, j: Int) -> Point? {
   (a, b) = (rails.spans[i], rails.spans[j])
 
   // Nearly every pair is far apart, which is quick to see.
-  window = 2.0 * F64(longest_span + 1) + shared_bed
+  window = reach_of_two_spans + shared_bed
   if (a.from.at.x - b.from.at.x).abs() > window { return none }
   if (a.from.at.y - b.from.at.y).abs() > window { return none }
 

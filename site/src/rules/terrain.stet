@@ -8,9 +8,9 @@ pub data Fold { from: Point, to: Point, width: F64, height: F64 }
 
 pub data Terrain { seed: u64, floor: F64, slope: F64, folds: List<Fold> }
 
-// How far down the map the slope meets the valley floor, and over what distance it eases into it.
+// How far down the map the slope meets the valley floor, and over how many meters the two blend.
 const foot = 490.0
-const easing = 24.0
+const foot_width = 24.0
 
 // Meters above the sea.
 pub fn Terrain.altitude(self, at: Point) -> F64 {
@@ -19,7 +19,7 @@ pub fn Terrain.altitude(self, at: Point) -> F64 {
   place = at + point(wander.sample(at.x, at.y), wander.sample(at.x + 3000.0, at.y)) * 20.0
   roughness = Noise { grid_spacing: 110.0, seed: @seed, octaves: 2, gain: 0.35 }
 
-  uphill = easing * ((foot - place.y) / easing).exp().log1p()
+  uphill = foot_width * ((foot - place.y) / foot_width).exp().log1p()
   var meters = @floor + @slope * uphill + 1.1 * roughness.sample(at.x, at.y)
 
   // Folds die away toward the valley, so that a ravine doesn't end in a pit.

@@ -17,6 +17,10 @@ pub const longest_span = 10
 
 pub type SpanLength = Int where 1 <= it <= longest_span
 
+// A span's length is rounded down, so on the map it reaches up to a meter further. Two spans that
+// point at each other can close this much of the gap between their starts, and no more.
+pub const reach_of_two_spans = 2.0 * F64(longest_span + 1)
+
 // A place where the height of the ground was taken.
 pub data Post { at: Point, ground: Int }
 
@@ -55,8 +59,11 @@ pub fn curve_at(spans: [Span], i: Int) -> Curve {
   degrees_turned(span.to.at - span.from.at, next.to.at - next.from.at).clamp(0, sharpest_curve)
 }
 
+pub const gentlest_gradient = 20
+pub const steepest_gradient = 60
+
 // Millimeters of rise for each meter of track, so 40 is 4%.
-pub type Gradient = Int where 20 <= it <= 60
+pub type Gradient = Int where gentlest_gradient <= it <= steepest_gradient
 
 // The most that the rails may rise along a span, and the most that they may fall.
 pub data Allowance { rise: Size, fall: Size }

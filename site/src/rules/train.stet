@@ -1,5 +1,5 @@
 // How many wagons can go up a line.
-import ./track { StubLength, sharpest_curve, shortest_stub }
+import ./track { StubLength, sharpest_curve, shortest_stub, steepest_gradient }
 
 pub const wagon_length = 12
 pub const wagon_tonnes = 20
@@ -18,8 +18,8 @@ pub table Engine | title: Str | length: Int | tonnes: Int | pull: Int {
 claim every engine: Engine { engine.length <= shortest_stub }
 
 // The greatest effort on a line, in millimeters a meter. At worst, that's the steepest climb on the
-// sharpest curve.
-pub type RulingGradient = Int where 0 <= it <= 60 + sharpest_curve
+// sharpest curve, each of whose degrees drags like one more millimeter a meter.
+pub type RulingGradient = Int where 0 <= it <= steepest_gradient + sharpest_curve
 
 pub fn train_length(engine: Engine, wagons: Int) -> Int { engine.length + wagons * wagon_length }
 

@@ -6,7 +6,7 @@ import ../rules/geometry { Point, distance, point }
 with test_tabs
 
 fn ring(tab: BrowserTab) -> Point {
-  [x, y] = ["cx", "cy"].map(name => tab.attribute(css(".collision"), name)?.to_float() else -1.0)
+  [x, y] = ["cx", "cy"].map(name => tab.attribute(css(".fault"), name)?.to_float() else -1.0)
     else panic("a place has two numbers")
   point(x, y)
 }
@@ -22,7 +22,7 @@ fn expect_refusal(tab: BrowserTab, reason: Str, pegs: Int) {
 
 fn expect_acceptance(tab: BrowserTab) {
   expect headline(tab).starts_with("Accepted") and tab.is_visible("Run the train")
-  expect tab.count(css(".collision")) == 0 and tab.count(css(".earned")) > 0
+  expect tab.count(css(".fault")) == 0 and tab.count(css(".earned")) > 0
 }
 
 const doubled_back = "751-399-88.861-403-88.754-399-88.725-346-88.138-143-88"
@@ -46,7 +46,7 @@ test "it's still refused with 5.9 m between the rails, unless it's too short any
   tab.type("Posted gradient", "30")
   expect_refusal(tab, "too short for the climb", 5)
   expect tab.has_text(css(".advice p span"), "At 3.0% it needs 181 m more.")
-  expect tab.count(css(".collision")) == 0
+  expect tab.count(css(".fault")) == 0
 }
 
 test "tracks that are 3.7 m different in height where they part are accepted" {
@@ -71,7 +71,7 @@ test "a kink is reported before a line that's too short, or unfinished" {
 
   open = open_tab("/?line=santa_rosa.60.open.{hooked}.300-210-60.400-207-60", browser: "phone")
   expect_refusal(open, "the track bends too sharply", 5)
-  expect open.count(css(".collision")) == 1
+  expect open.count(css(".fault")) == 1
 }
 
 test "a kink of 64 degrees is refused, and is mended by dragging its peg until it's 52" {

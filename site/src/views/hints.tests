@@ -91,7 +91,7 @@ test "the next stretch warns of a kink before it's laid" {
   tab.point_at(css("#map"), 310.0, 110.0)
   expect tab.count(css(".proposed")) == 1 and tab.count(css(".proposed.refused")) == 0
   tab.point_at(css("#map"), 400.0, 207.0)
-  expect tab.count(css(".proposed.refused")) == 1 and tab.count(css(".collision")) == 0
+  expect tab.count(css(".proposed.refused")) == 1 and tab.count(css(".fault")) == 0
 }
 
 test "the guides begin at the railhead, and go when the line is finished" {

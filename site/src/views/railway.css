@@ -15,7 +15,7 @@ path { fill: none; stroke-linejoin: round }
 .buffer rect { fill: var(--level); stroke: var(--ink); stroke-width: 1.6 }
 .buffer text { font: bold 10px var(--font-sans); fill: var(--ink); text-anchor: middle; dominant-baseline: central }
 
-.collision { fill: rgb(220 20 20 / 0.18); stroke: #d11414; stroke-width: 3 }
+.fault { fill: rgb(220 20 20 / 0.18); stroke: #d11414; stroke-width: 3 }
 
 @media (max-width: 46rem) {
   .track { stroke-width: 6 }

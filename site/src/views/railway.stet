@@ -32,7 +32,7 @@ pub view Railway(line: Survey, selected: Int?) {
   for i, peg in line.plan.pegs key i {
     <circle class="peg" class.selected={selected == i} cx={peg.x} cy={peg.y} r="4.5"/>
   }
-  if line.verdict.fault() is some(at) { <circle class="collision" cx={at.x} cy={at.y} r="20"/> }
+  if line.verdict.fault() is some(at) { <circle class="fault" cx={at.x} cy={at.y} r="20"/> }
 }
 
 view BufferStop(stub: Stub, number: Int) {

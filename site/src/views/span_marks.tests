@@ -18,7 +18,7 @@ test "the map and the side chart both mark the ruling span" {
   [from, to] = places_in(tab, "#map .ruling-mark .span") else panic("a span has two ends")
   expect from == point(836.0, 389.0) and distance(from, to).is_near(10.0, 0.1) and to.x < 827.0
   expect distance(position(tab, "#map .ruling-mark g"), from.mix(to, 0.5)) < 0.1
-  expect meters_marked(tab, 2049.0).is_near(808.0, 0.01) and tab.count(css(".collision")) == 0
+  expect meters_marked(tab, 2049.0).is_near(808.0, 0.01) and tab.count(css(".fault")) == 0
 
   // Most of the eased line takes an effort of 4.5%, and the fourth span is the first that does.
   tab.click(easing)

@@ -2,7 +2,9 @@
 import ../rules/alignment { Stub }
 import ../rules/plan { Change }
 import ../rules/survey { Survey }
-import ../rules/track { Gradient, longest_stub, shortest_stub }
+import ../rules/track {
+  Gradient, gentlest_gradient, longest_stub, shortest_stub, steepest_gradient,
+}
 import ../rules/train { Engine, train_length, wagon_length, wagons_pulled, wagons_that_fit }
 import ../state/desk
 import ../state/slider
@@ -51,12 +53,16 @@ view GradientLimit(line: Survey) {
     allows="pulls {pulled}"
     is_binding={pulled == line.wagons}
     setting={line.plan.gradient}
-    min="20"
-    max="60"
+    min={gentlest_gradient}
+    max={steepest_gradient}
     change_to={value => Gradient.of(value).map(gradient => Change.set_gradient(gradient))}
   />
   <label>
-    <input type="checkbox" checked={line.plan.is_eased} on.change={desk.apply(:set_eased(checked))}/>
+    <input
+      type="checkbox"
+      checked={line.plan.is_eased}
+      on.change={desk.apply(:set_eased(checked))}
+    />
     "Ease the gradient on curves"
   </label>
   if line.rails.ruling_span() is some(span) {
