@@ -2,8 +2,9 @@
 import ./rules/mountains { Mountain }
 import ./rules/plan { Refusal, least_gap, most_pegs }
 import ./rules/profile { Profile }
+import ./rules/remedy { Remedy, remedy_for }
 import ./rules/survey { Survey, Term }
-import ./rules/train { Engine, train_length, wagons_pulled }
+import ./rules/train { Engine, train_length }
 
 pub fn meters(length: Int) -> Text { "{length.with_commas()} m" }
 
@@ -103,7 +104,7 @@ pub fn arrival(line: Survey) -> (Text, Text) {
   wagons_short = mountain.wagons_wanted - line.wagons
   overspent = line.bill.total - mountain.budget
   remark = if wagons_short > 0 {
-    "The mine wants {wagons_short} more. {remedy(line)}"
+    "The mine wants {wagons_short} more. {suggestion(remedy_for(line))}"
   } else if overspent > 0 {
     "The line is {dollars(overspent)} over budget. Keep it closer to the ground."
   } else {
@@ -113,18 +114,14 @@ pub fn arrival(line: Survey) -> (Text, Text) {
   ("{mountain.engine.title} reached the mine with {line.wagons.with_noun("wagon")}.", remark)
 }
 
-fn remedy(line: Survey) -> Text {
-  engine = line.plan.mountain.engine
-  ruling = line.rails.ruling_gradient()
-  if wagons_pulled(engine, ruling) > line.wagons {
-    needed = train_length(engine, line.wagons + 1)
-    cramped = line.stubs.find_where(stub => stub.length_near(needed) < needed)
-      else return "Lengthen the shortest dead end."
-    return "Move dead end {cramped + 1} away from the map's edge."
+fn suggestion(remedy: Remedy) -> Text {
+  match remedy {
+    :lengthen_shortest_stub => "Lengthen the shortest dead end."
+    :move_stub_from_edge(number) => "Move dead end {number} away from the map's edge."
+    :post_gentler_gradient => "Post a gentler gradient."
+    :ease_on_curves => "Ease the gradient on curves."
+    :widen_ruling_curve => "Widen the marked curve."
   }
-
-  if ruling <= line.plan.gradient { return "Post a gentler gradient." }
-  if line.plan.is_eased { "Widen the marked curve." } else { "Ease the gradient on curves." }
 }
 
 // What the term asks for, and how the line stands against it.
