@@ -37,56 +37,58 @@ pub type Survey {
   pub readonly wagons: Int,
   pub readonly verdict: Verdict,
 }
-  // With a Profile's own claims, this says that no track exceeds the gradient that the plan posts.
+  // Rule 1 of the brief: no accepted track exceeds the posted gradient.
+  // A Profile claims to keep to its own gradient and easing, and these are the plan's.
   claim @rails.gradient == @plan.gradient and @rails.is_eased == @plan.is_eased
-  // With easing, no span's effort exceeds it either, unless its drag alone does, and then it
-  // doesn't climb.
+  // A Profile puts easing in terms of heights. This says it again in terms of the effort that the
+  // page shows: none exceeds the gradient, unless a span's drag alone does and it doesn't climb.
   claim if @plan.is_eased {
     every i in 0..@rails.spans.size {
       @rails.effort(i) <= @plan.gradient
         or (@rails.curve(i) > @plan.gradient and @rails.heights[i + 1] <= @rails.heights[i])
     }
   }
-  // The rails are one line that follows the plan, and they start on the ground at the station.
-  claim follows(@plan, @rails.spans) and is_unbroken(@stubs, @rails.spans)
-  claim @rails.heights[0] == @plan.mountain.terrain().ground(@plan.mountain.station())
-  // The height that they aim for is that of the ground at the mine, where a joined line ends.
-  claim @mine_height == @plan.mountain.terrain().ground(@plan.mountain.mine())
-  claim if @plan.is_joined {
-    @rails.spans.last() is some(last)
-      and identical(last.to, Post { at: @plan.mountain.mine(), ground: @mine_height })
-  }
-  // A line is never accepted with its rails ending below the mine, or above it.
-  claim if @verdict is :accepted { @plan.is_joined and @rails.end_height() == @mine_height }
-  // No accepted line has a kink, or one leg on top of the next.
-  claim if @verdict is :accepted { kinks.has_no_kink(@rails.spans) }
-  claim if @verdict is :accepted { stacking.has_no_stack(@rails, @stubs.size) }
-  // Nor is one accepted if it was found to run into itself. Any other is refused only for a reason
-  // that it really has, and one that's too short is told the fewest straight meters that would do.
-  claim is_fair(@verdict, @plan, @stubs, @rails, @mine_height)
-  // The bill is for these very rails.
-  claim is_price_of(@bill, @rails)
-  // It has a dead end at each of the plan's sharp turns.
-  claim are_asked_for(@stubs, @plan)
-  // The train never hangs out of any of the line's dead ends.
-  claim every stub in @stubs {
-    @plan.mountain.engine.length + @wagons * train.wagon_length <= stub.length
-  }
-  // Those are the dead ends that have been laid, so it fits the level track that's really there.
-  claim are_laid(@stubs, @rails.spans)
+
+  // Rule 2: the train takes the most wagons that fit every dead end and that the engine pulls.
+  claim is_longest_train(@wagons, @plan.mountain, @stubs, @rails)
+  // That goes by two summaries, the dead ends' recorded lengths and the ruling gradient. In case
+  // either misleads, these say of the track itself that the train never hangs out or stalls.
   claim every span in @rails.spans {
     if span.section is :stub(_) {
       @plan.mountain.engine.length + @wagons * train.wagon_length
         <= length_in(@rails.spans, span.section)
     }
   }
-  // Nor does it stall on any span, curves included.
   claim every i in 0..@rails.spans.size {
     train.can_pull(@plan.mountain.engine, @wagons, @rails.effort(i))
   }
-  // It's the longest train that fits them all and that the engine can pull up these very rails.
-  claim is_longest_train(@wagons, @plan.mountain, @stubs, @rails)
 
+  // Rule 3: the itemized costs add up to the bill.
+  // A Bill claims that it adds up, and this one is for these very rails.
+  claim is_price_of(@bill, @rails)
+
+  // The line that's judged is the one that was drawn.
+  // The rails are one line that follows the plan, and they start on the ground at the station.
+  claim follows(@plan, @rails.spans) and is_unbroken(@stubs, @rails.spans)
+  claim @rails.heights[0] == @plan.mountain.terrain().ground(@plan.mountain.station())
+  // There's a dead end at each of the plan's sharp turns, with all of its track laid.
+  claim are_asked_for(@stubs, @plan)
+  claim are_laid(@stubs, @rails.spans)
+  // The height that the rails aim for is that of the ground at the mine, where a joined line ends.
+  claim @mine_height == @plan.mountain.terrain().ground(@plan.mountain.mine())
+  claim if @plan.is_joined {
+    @rails.spans.last() is some(last)
+      and identical(last.to, Post { at: @plan.mountain.mine(), ground: @mine_height })
+  }
+
+  // The verdict is fair.
+  claim is_fair(@verdict, @plan, @stubs, @rails, @mine_height)
+  // That only asks whether the rails could reach the mine. On an accepted line, they do.
+  claim if @verdict is :accepted { @rails.end_height() == @mine_height }
+
+// An accepted line is joined and long enough, and has no kink, no leg on top of the next and no
+// collision that was found. Any other is refused for the first reason that it really has, and one
+// that's too short is told the fewest straight meters that would do.
 spec fn is_fair(
   verdict: Verdict,
   plan: Plan,
