@@ -1,5 +1,5 @@
 // What a person does on the map, in its own meters.
-import test_tabs { BrowserTab, css }
+import test_tabs { BrowserTab, css, wait }
 
 pub const easing = "Ease the gradient on curves"
 
@@ -27,4 +27,13 @@ pub fn hold_and_move(tab: BrowserTab, places: [(F64, F64)]) {
 pub fn drag_map(tab: BrowserTab, places: [(F64, F64)]) {
   hold_and_move(tab, places)
   tab.pointer_up()
+}
+
+// Runs the train at full steam for this long, which has to be enough for it to arrive.
+pub fn run_to_the_mine(tab: BrowserTab, time: Duration) {
+  tab.set_frame_rate(4)
+  tab.click("Run the train")
+  tab.click("Full steam")
+  wait(time)
+  expect tab.is_visible("Run it again")
 }

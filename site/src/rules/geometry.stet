@@ -18,6 +18,12 @@ pub fn whole_meters(from: Point, to: Point) -> Int {
 // A step of one meter from one place toward another.
 pub fn heading(from: Point, to: Point) -> Point { (to - from).normalize_or_zero() }
 
+// A step of one meter, at this many degrees clockwise from east.
+pub fn step_at(degrees: F64) -> Point {
+  angle = degrees.to_radians()
+  point(angle.cos(), angle.sin())
+}
+
 // How far a place is from the straight line between two others.
 pub fn distance_to_line(at: Point, from: Point, to: Point) -> F64 {
   ahead = heading(from, to)

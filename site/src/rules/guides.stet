@@ -1,6 +1,6 @@
 // A surveyor's grade lines, which show where track could go on from the railhead at the posted
 // gradient with hardly any digging.
-import ./geometry { Point, point }
+import ./geometry { Point, point, step_at }
 import ./plan { peg_near }
 import ./survey { Survey }
 import ./terrain { Terrain }
@@ -43,8 +43,7 @@ fn trace_guide(line: Survey, bearing: Point) -> List<Point> {
 fn steer(land: Terrain, at: Point, heading: Point, bearing: Point, wanted: F64) -> Point {
   var best = heading, least_miss = F64.infinity()
   for degrees in -24..=24 by 3 {
-    angle = F64(degrees).to_radians()
-    turned = heading.rotate(point(angle.cos(), angle.sin()))
+    turned = heading.rotate(step_at(F64(degrees)))
     if turned.dot(bearing) < 0.5 { continue }
     miss = (land.altitude(at + turned * look_ahead) - wanted).abs()
     if miss < least_miss { (best, least_miss) = (turned, miss) }

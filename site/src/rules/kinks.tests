@@ -1,4 +1,4 @@
-import ./geometry { point }
+import ./geometry { point, step_at }
 import ./samples { plan_through, span_between, winding }
 import ./survey { Survey }
 import ./track { Section }
@@ -50,8 +50,7 @@ test "a winding line that's clear of itself is refused just when the train would
 
 // A span of 10 m, at this angle from east.
 fn span_from(section: Section, from: Point, degrees: F64) -> Span {
-  angle = degrees.to_radians()
-  span_between(section, from, from + point(angle.cos(), angle.sin()) * 10.0)
+  span_between(section, from, from + step_at(degrees) * 10.0)
 }
 
 // Real legs meet a dead end nearly in line with it, so drawn lines never try the last two.

@@ -1,4 +1,5 @@
 import random
+import ./geometry { step_at }
 import ./mountains { Mountain }
 import ./samples { winding }
 
@@ -8,10 +9,7 @@ const radii = [1.0, 3.5, 14.0, 50.0]
 fn gap_to(at: Point, span: Span) -> F64 { distance_to_line(at, span.from.at, span.to.at) }
 
 fn around(center: Point, meters: F64) -> List<Point> {
-  List.filled_by(8, i => {
-    angle = F64(45 * i).to_radians()
-    center + point(angle.cos(), angle.sin()) * meters
-  })
+  List.filled_by(8, i => center + step_at(F64(45 * i)) * meters)
 }
 
 // The sizes here are those in railway.css.

@@ -2,7 +2,7 @@
 import random
 import ./alignment { Alignment }
 import ./examples { example_for }
-import ./geometry { Point, heading, point }
+import ./geometry { Point, heading, point, step_at }
 import ./link
 import ./mountains { Mountain }
 import ./plan { Peg, Plan }
@@ -19,8 +19,7 @@ pub fn spans_over(grounds: [Int], section: Section = :leg(1)) -> List<Span> {
 pub fn spans_heading(bearings: [F64], section: Section = :leg(1)) -> List<Span> {
   var spans = List<Span>(), at = point(0.0, 0.0)
   for degrees in bearings {
-    angle = degrees.to_radians()
-    next = at + point(angle.cos(), angle.sin()) * 10.0
+    next = at + step_at(degrees) * 10.0
     spans.push(span_between(section, at, next))
     at = next
   }
@@ -61,8 +60,7 @@ pub fn winding(seed: Int) -> Plan {
   for _ in 0..rng.between(2, 12) {
     if rng.chance(0.3) { side = -side }
     degrees += side * if rng.chance(0.3) { rng.between(60, 180) } else { 60 - rng.below(8).pow(2) }
-    angle = F64(degrees).to_radians()
-    to = plan.railhead() + point(angle.cos(), angle.sin()) * F64(40 + rng.below(9).pow(2))
+    to = plan.railhead() + step_at(F64(degrees)) * F64(40 + rng.below(9).pow(2))
     (peg, stub) = (plan.pegs.size, rng.between(30, 200))
     plan = plan.after(:insert(peg, to)).after(:set_stub(peg, stub)) catch _ { continue }
   }
@@ -92,9 +90,7 @@ pub fn span_between(section: Section, from: Point, to: Point) -> Span {
 // A span that lies any way in a small square, and is often as long as a span can be.
 pub fn stray_span(section: Section, edit rng: random.Rng) -> Span {
   from = point(rng.float(), rng.float()) * 35.0
-  angle = (rng.float() * 360.0).to_radians()
-  to = from
-    + point(angle.cos(), angle.sin())
-      * if rng.chance(0.5) { 10.99 } else { 1.01 + rng.float() * 9.0 }
-  span_between(section, from, to)
+  along = step_at(rng.float() * 360.0)
+  length = if rng.chance(0.5) { 10.99 } else { 1.01 + rng.float() * 9.0 }
+  span_between(section, from, from + along * length)
 }

@@ -1,5 +1,5 @@
 import test_tabs { BrowserTab, css, open_tab, wait }
-import ../acting { click_map, draw_two_zigzags, easing }
+import ../acting { click_map, draw_two_zigzags, easing, run_to_the_mine }
 import ../reading { headline, position }
 import ../rules/geometry { distance, point }
 
@@ -62,9 +62,7 @@ test "so does easing, and the train then runs on the eased line" {
   tab.click(easing)
   expect tab.count(css("#map .engine")) == 0
 
-  tab.click("Run the train")
-  tab.click("Full steam")
-  wait(12s)
+  run_to_the_mine(tab, 12s)
   expect headline(tab) == "Vicuña reached the mine with 3 wagons."
 }
 

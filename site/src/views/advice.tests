@@ -1,5 +1,5 @@
-import test_tabs { BrowserTab, css, open_tab, wait }
-import ../acting { drag_map }
+import test_tabs { BrowserTab, css, open_tab }
+import ../acting { drag_map, run_to_the_mine }
 import ../reading { figures, headline }
 import ../rules/geometry { Point, distance, point }
 
@@ -99,9 +99,6 @@ test "a dead end that the map's edge leaves no room for is to be moved, and not 
     ("960-400-30", "1 wagon", "The mine wants 5 more. Lengthen the shortest dead end."),
   )
   tab = open_tab("/?line=santa_rosa.45.joined.{first_peg}.170-270-200")
-  tab.set_frame_rate(4)
-  tab.click("Run the train")
-  tab.click("Full steam")
-  wait(20s)
+  run_to_the_mine(tab, 20s)
   expect tab.texts(css(".advice p > *")) == ["Vicuña reached the mine with {load}.", remark]
 }

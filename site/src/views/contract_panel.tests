@@ -1,5 +1,5 @@
-import test_tabs { css, open_tab, wait }
-import ../acting { click_map, easing }
+import test_tabs { css, open_tab }
+import ../acting { click_map, easing, run_to_the_mine }
 import ../reading { figures }
 import ../rules/samples { horseshoe_line }
 
@@ -19,7 +19,6 @@ test "an example earns one star, and the contract says what it lacks" {
 
 test "a careful line wins all three stars, which stay on its mountain's tab" {
   tab = open_tab("/")
-  tab.set_frame_rate(4)
   for (x, y) in [
     (676, 388), (836, 389), (675, 321), (429, 330), (268, 276), (416, 277), (614, 192), (820, 160),
   ] {
@@ -34,9 +33,7 @@ test "a careful line wins all three stars, which stay on its mountain's tab" {
   tab.click(easing)
   expect tab.count(css(".met")) == 3
 
-  tab.click("Run the train")
-  tab.click("Full steam")
-  wait(10s)
+  run_to_the_mine(tab, 10s)
   spare = 90_000 - figures(tab, ".total")[0]
   expect tab.is_visible("The contract is met, with ${spare.with_commas()} to spare.")
 
@@ -47,13 +44,10 @@ test "a careful line wins all three stars, which stay on its mountain's tab" {
 test "a line that was over budget gains its third star by using its spoil" {
   // It cost $91,859 when all of its earth was bought.
   tab = open_tab("/?line={horseshoe_line.replace(".45.", ".45e.")}")
-  tab.set_frame_rate(4)
   expect figures(tab, ".total") == [82_505] and tab.count(css(".met")) == 3
   expect tab.texts(css(".terms .muted")) == ["accepted", "6 of 6", "$7,495 left"]
   expect tab.count(css("[role=tab]:first-child .earned")) == 3
 
-  tab.click("Run the train")
-  tab.click("Full steam")
-  wait(10s)
+  run_to_the_mine(tab, 10s)
   expect tab.is_visible("The contract is met, with $7,495 to spare.")
 }

@@ -1,5 +1,5 @@
-import test_tabs { BrowserTab, css, open_tab, wait }
-import ../acting { click_map, draw_two_zigzags, easing }
+import test_tabs { BrowserTab, css, open_tab }
+import ../acting { click_map, draw_two_zigzags, easing, run_to_the_mine }
 import ../reading { figures, headline, ruling }
 import ../rules/samples { careful_line, hooked_line, horseshoe_line }
 
@@ -103,14 +103,11 @@ test "horseshoes cost a line its wagons, or else more of its budget" {
 
 test "a line is accepted though its drag leaves the engine to run alone" {
   tab = open_tab("/?line={hooked_line}")
-  tab.set_frame_rate(4)
   expect ruling(tab)
     == ["Ruling gradient 11.2%", "Climb 6.0%, drag 5.2%", "Vicuña pulls 0 wagons there."]
   expect tab.is_visible("Vicuña alone, 16 m")
 
-  tab.click("Run the train")
-  tab.click("Full steam")
-  wait(10s)
+  run_to_the_mine(tab, 10s)
   expect headline(tab) == "Vicuña reached the mine with 0 wagons."
   expect tab.is_visible("The mine wants 6 more. Ease the gradient on curves.")
   tab.click(easing)
