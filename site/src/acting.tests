@@ -1,5 +1,6 @@
 // What a person does on the map, in its own meters.
 import test_tabs { BrowserTab, css, wait }
+import ./rules/samples { plan_in, zigzag_line }
 
 pub const easing = "Ease the gradient on curves"
 
@@ -9,12 +10,12 @@ pub fn click_map(tab: BrowserTab, x: F64, y: F64) {
   tab.pointer_up()
 }
 
-// An accepted line on Santa Rosa, with dead ends at (850, 400) and (170, 270).
-pub fn draw_two_zigzags(tab: BrowserTab) {
-  click_map(tab, 850.0, 400.0)
-  click_map(tab, 170.0, 270.0)
-  click_map(tab, 820.0, 160.0)
+// Clicks at each peg of a link's line, and then at the mine if it's joined.
+pub fn click_along(tab: BrowserTab, line: Str) {
+  for at in plan_in(line).corners()[1..] { click_map(tab, at.x, at.y) }
 }
+
+pub fn draw_two_zigzags(tab: BrowserTab) { click_along(tab, zigzag_line) }
 
 // Presses at the first place, and moves through the others without letting go.
 pub fn hold_and_move(tab: BrowserTab, places: [(F64, F64)]) {

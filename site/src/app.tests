@@ -1,6 +1,7 @@
 import test_tabs { css, open_tab }
 import ./acting { click_map, draw_two_zigzags }
 import ./reading { headline, places_in, position }
+import ./rules/samples { plan_in, zigzag_line }
 
 with test_tabs
 
@@ -61,8 +62,8 @@ test "a peg that's too near the last one is refused" {
 test "the page fits a phone, where a line can be drawn by tapping" {
   tab = open_tab("/")
   tab.resize(360, 740)
-  for (x, y) in [(850.0, 400.0), (170.0, 270.0), (820.0, 160.0)] {
-    tab.finger_down(css("#map"), x, y)
+  for at in plan_in(zigzag_line).corners()[1..] {
+    tab.finger_down(css("#map"), at.x, at.y)
     tab.finger_up()
   }
 

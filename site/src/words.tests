@@ -3,12 +3,12 @@ import ./reading { numbers_in }
 import ./rules/examples { example_for }
 import ./rules/geometry { map_width, point }
 import ./rules/plan { Plan }
-import ./rules/samples { careful_line, hooked_line, plan_in, plan_through }
+import ./rules/samples { careful_line, hooked_line, plan_in, zigzag_line }
 import ./rules/track { Gradient, longest_stub }
 import ./rules/train { wagons_that_fit }
 
 fn with_long_stubs(gradient: Gradient) -> Survey {
-  drawn = plan_through([(850, 400), (170, 270)], is_joined: true).after(:set_eased(true))
+  drawn = plan_in(zigzag_line).after(:set_eased(true))
   Survey(drawn.after(:set_stub(0, 100)).after(:set_stub(1, 100)).after(:set_gradient(gradient)))
 }
 
@@ -35,7 +35,7 @@ test "once they're eased, it's blamed on a curve only if that drags by more than
 
 test "a dead end is blamed only if it fits fewer wagons than the engine pulls round the curves" {
   // The engine pulls 5 on this line, and 76 m is just enough for those.
-  drawn = plan_through([(850, 400), (170, 270)], is_joined: true)
+  drawn = plan_in(zigzag_line)
   roomy = drawn.after(:set_stub(0, 76)).after(:set_stub(1, 76))
   expect arrival(Survey(drawn)).1 == "The mine wants 3 more. Lengthen the shortest dead end."
   expect arrival(Survey(roomy)).1 == "The mine wants 1 more. Ease the gradient on curves."

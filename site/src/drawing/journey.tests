@@ -2,10 +2,10 @@ import random
 import ../rules/examples { example_for }
 import ../rules/geometry { distance, distance_to_line }
 import ../rules/mountains { Mountain }
-import ../rules/samples { FewPegs, plan_through }
+import ../rules/samples { FewPegs, plan_in, plan_through, zigzag_line }
 
 fn line_with_stubs(first: track.StubLength, second: track.StubLength) -> Survey {
-  drawn = plan_through([(850, 400), (170, 270)], is_joined: true)
+  drawn = plan_in(zigzag_line)
   Survey(drawn.after(:set_stub(0, first)).after(:set_stub(1, second)))
 }
 

@@ -1,4 +1,4 @@
-import ./samples { plan_in }
+import ./samples { careful_line, plan_in }
 import ./survey { Survey }
 import ./track { Gradient, StubLength }
 
@@ -9,9 +9,7 @@ test "each example earns just its first star" {
 // These won three stars before curves dragged.
 fn uneased_plan(mountain: Mountain) -> Plan {
   match mountain {
-    :santa_rosa => joined(mountain, 45, 88, [
-      (676, 388), (836, 389), (675, 321), (429, 330), (268, 276), (416, 277), (614, 192),
-    ])
+    :santa_rosa => plan_in(careful_line)
     :infiernillo => joined(mountain, 42, 116, [
       (884, 397), (552, 336), (496, 375), (232, 254), (102, 275), (141, 232), (531, 222),
       (563, 165),
@@ -29,13 +27,16 @@ fn joined(mountain: Mountain, gradient: Gradient, stub: StubLength, places: [(In
   Plan { mountain, pegs: places.map(((x, y)) => Peg { x, y, stub }), is_joined: true, gradient }
 }
 
-table three_star_line(mountain: Mountain) -> Str {
-  :santa_rosa  => "santa_rosa.45e.joined.676-388-88.836-389-88.675-321-88.429-330-88.268-276-88.416-277-88.614-192-88"
-  :infiernillo => "infiernillo.42e.joined.884-386-116.844-376-116.761-371-116.662-358-116.628-335-116.629-288-116.595-266-116.559-284-116.553-333-116.486-366-116.437-334-116.315-287-116.277-259-116.138-251-116.101-268-116.135-244-116.202-228-116.253-216-116.345-222-116.494-221-116.538-213-116.562-162-116"
-  :nevado      => "nevado.45e.joined.146-403-144.207-400-144.265-380-144.313-354-144.390-375-144.463-382-144.535-410-144.582-400-144.629-342-144.856-313-144.811-308-144.740-294-144.703-265-144.663-281-144.609-295-144.586-328-144.549-344-144.481-294-144.400-278-144.337-229-144.166-267-144.130-228-144.173-260-144.327-194-144.394-223-144.461-233-144.552-252-144.582-220-144.637-149-144.677-154-144.737-171-144.791-165-144.745-162-144.690-142-144.644-118-144.593-146-144.552-202-144.512-198-144"
-}
+const infiernillo_line = "infiernillo.42e.joined.884-386-116.844-376-116.761-371-116.662-358-116.628-335-116.629-288-116.595-266-116.559-284-116.553-333-116.486-366-116.437-334-116.315-287-116.277-259-116.138-251-116.101-268-116.135-244-116.202-228-116.253-216-116.345-222-116.494-221-116.538-213-116.562-162-116"
+const nevado_line = "nevado.45e.joined.146-403-144.207-400-144.265-380-144.313-354-144.390-375-144.463-382-144.535-410-144.582-400-144.629-342-144.856-313-144.811-308-144.740-294-144.703-265-144.663-281-144.609-295-144.586-328-144.549-344-144.481-294-144.400-278-144.337-229-144.166-267-144.130-228-144.173-260-144.327-194-144.394-223-144.461-233-144.552-252-144.582-220-144.637-149-144.677-154-144.737-171-144.791-165-144.745-162-144.690-142-144.644-118-144.593-146-144.552-202-144.512-198-144"
 
-fn three_star_plan(mountain: Mountain) -> Plan { plan_in(three_star_line(mountain)) }
+fn three_star_plan(mountain: Mountain) -> Plan {
+  match mountain {
+    :santa_rosa => plan_in(careful_line).after(:set_eased(true))
+    :infiernillo => plan_in(infiernillo_line)
+    :nevado => plan_in(nevado_line)
+  }
+}
 
 test "every contract can be met" {
   (mountain, wagons, cost) =

@@ -33,6 +33,11 @@ pub fn plan_through(places: [(Int, Int)], is_joined: Bool = false) -> Plan {
 
 pub fn plan_in(text: Str) -> Plan { link.decode(text) else panic("the link is damaged") }
 
+// A plain line that's accepted, with a dead end at each of its pegs, and the same line before it's
+// joined to the mine.
+pub const zigzag_line = "santa_rosa.40.joined.850-400-60.170-270-60"
+pub const open_zigzag_line = zigzag_line.replace("joined", "open")
+
 // These three are on Santa Rosa, and aren't eased. The first has two zigzags and gentle curves, the
 // second two horseshoes and no zigzag, and the third a curve of 52° beside a switch.
 pub const careful_line = "santa_rosa.45.joined.676-388-88.836-389-88.675-321-88.429-330-88.268-276-88.416-277-88.614-192-88"

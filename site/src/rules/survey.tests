@@ -1,17 +1,15 @@
 import ./geometry { distance }
-import ./link
 import ./samples {
-  FewPegs, careful_line, drawn, hooked_line, horseshoe_line, plan_in, plan_through, winding,
+  FewPegs, careful_line, drawn, hooked_line, horseshoe_line, open_zigzag_line, plan_in,
+  plan_through, winding, zigzag_line,
 }
 import ./track { Gradient }
 
-const two_zigzags = [(850, 400), (170, 270)]
-
 test "a line is accepted once it's joined to the mine" {
-  expect Survey(plan_through(two_zigzags)).verdict == :unfinished
-  expect Survey(plan_through(two_zigzags)).stars() == 0
+  expect Survey(plan_in(open_zigzag_line)).verdict == :unfinished
+  expect Survey(plan_in(open_zigzag_line)).stars() == 0
 
-  survey = Survey(plan_through(two_zigzags, is_joined: true))
+  survey = Survey(plan_in(zigzag_line))
   expect survey.verdict == :accepted and survey.wagons == 3
   expect survey.meets(:reach_the_mine) and not survey.meets(:carry_enough)
 }
@@ -85,7 +83,7 @@ fn expect_posted_gradient(survey: Survey) {
 test "the tight curve beside a switch is no steeper than is posted" {
   pegs =
     "885-402-200.557-332-159.501-373-200.229-259-126.100-274-30.136-227-121.536-222-81.559-165-30"
-  survey = Survey(link.decode("infiernillo.44.joined.{pegs}") else panic("the link is damaged"))
+  survey = Survey(plan_in("infiernillo.44.joined.{pegs}"))
 
   // The curve turns 61° at one post, so the line is refused, but its rails are laid all the same.
   expect survey.verdict is :kinked(_) and survey.rails.end_height() == survey.mine_height

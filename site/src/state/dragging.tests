@@ -5,17 +5,18 @@ import ../acting { click_map, draw_two_zigzags, hold_and_move }
 import ../reading { figures, has_peg }
 import ../rules/geometry { point }
 import ../rules/plan { Plan }
-import ../rules/samples { plan_in }
+import ../rules/samples { open_zigzag_line, plan_in, zigzag_line }
 import ../rules/survey { Survey }
 
 with test_tabs
 
-const two_pegs = "santa_rosa.40.open.850-400-60.170-270-60"
+// The zigzag line, with a peg before it that can be selected while another is dragged.
+const three_pegs = "santa_rosa.40.open.400-450-60.850-400-60.170-270-60"
 
 type Hand = mouse | finger
 type Grip = peg | buffer | track | ground | gradient_slider | stub_slider
 
-// The element that's dragged on, and from where to where, on a line through 850-400 and 170-270.
+// The element that's dragged on, and from where to where, on the zigzag line.
 fn path_of(grip: Grip) -> (Str, (F64, F64), (F64, F64)) {
   match grip {
     :peg => ("#map", (850.0, 400.0), (800.0, 430.0))
@@ -72,7 +73,7 @@ type Ending = lift | interruption | escape
 
 test "however a gesture ends, the line that's shown is the one that's saved" {
   set_time_limit(120s)
-  tab = open_tab("/?line={two_pegs}")
+  tab = open_tab("/?line={open_zigzag_line}")
   before = figures(tab, ".total")
   take_hold(tab, :finger, each(Grip.all))
   during = figures(tab, ".total")
@@ -112,8 +113,7 @@ test "a slide that's interrupted puts its slider back" {
 test "a key cancels any drag for good, and acts on the line as it was before" {
   set_time_limit(120s)
   (hand, grip) = (each(Hand.all), each(Grip.all))
-  state = if grip == :ground { "open" } else { "joined" }
-  line = "santa_rosa.40.{state}.400-450-60.850-400-60.170-270-60"
+  line = three_pegs.replace("open", if grip == :ground { "open" } else { "joined" })
   plan = plan_in(line)
   tab = open_tab("/?line={line}")
   tab.set_frame_rate(4)
@@ -163,7 +163,7 @@ test "undoing the peg that's being dragged ends the drag" {
 }
 
 test "R cancels a peg's drag, and so does Delete, which removes the peg that's selected" {
-  tab = open_tab("/?line=santa_rosa.40.open.400-450-60.850-400-60.170-270-60")
+  tab = open_tab("/?line={three_pegs}")
   hold_and_move(tab, [(850.0, 400.0), (750.0, 380.0)])
   tab.press("r")
   tab.point_at(css("#map"), 700.0, 370.0)
@@ -195,7 +195,7 @@ fn hold_at_most(tab: BrowserTab, slider: Str) {
 }
 
 test "Escape cancels a slider's drag for good, and the next drag counts" {
-  tab = open_tab("/?line=santa_rosa.40.joined.850-400-60.170-270-60")
+  tab = open_tab("/?line={zigzag_line}")
   for (slider, setting) in [("Posted gradient", "40"), ("Dead end 1", "60")] {
     hold_at_most(tab, slider)
     expect tab.value(slider) != setting
@@ -221,28 +221,28 @@ test "Escape cancels a slider's drag for good, and the next drag counts" {
 }
 
 test "a slider's own keys cancel its drag too, and work again once it's let go" {
-  tab = open_tab("/?line={two_pegs}")
+  tab = open_tab("/?line={open_zigzag_line}")
   for key in ["left", "home", "pageup"] {
     interrupt(tab, :mouse, :gradient_slider, key)
-    expect_shown_and_saved(tab, plan_in(two_pegs))
+    expect_shown_and_saved(tab, plan_in(open_zigzag_line))
   }
 
   tab.press("right")
-  expect_shown_and_saved(tab, plan_in(two_pegs).after(:set_gradient(41)))
+  expect_shown_and_saved(tab, plan_in(open_zigzag_line).after(:set_gradient(41)))
 }
 
 test "Enter at the crosshair cancels a drag, and sets its peg on the line as it was" {
-  tab = open_tab("/?line={two_pegs}")
+  tab = open_tab("/?line={open_zigzag_line}")
   hold_and_move(tab, [(510.0, 335.0), (500.0, 370.0)])
   tab.press("shift+up")
   expect has_peg(tab, 500, 370)
   tab.press("enter")
   tab.pointer_up()
-  expect_shown_and_saved(tab, plan_in("{two_pegs}.170-220-60"))
+  expect_shown_and_saved(tab, plan_in("{open_zigzag_line}.170-220-60"))
 }
 
 test "a slider that's moved during a finger's drag on the map saves only its own change" {
-  tab = open_tab("/?line={two_pegs}")
+  tab = open_tab("/?line={open_zigzag_line}")
   take_hold(tab, :finger, :peg)
   match each(["keys", "mouse"]) {
     "keys" => tab.press_in("Posted gradient", "end")
@@ -254,11 +254,11 @@ test "a slider that's moved during a finger's drag on the map saves only its own
   }
 
   tab.finger_up()
-  expect_shown_and_saved(tab, plan_in(two_pegs).after(:set_gradient(60)))
+  expect_shown_and_saved(tab, plan_in(open_zigzag_line).after(:set_gradient(60)))
 }
 
 test "with no peg selected, Delete and the arrows leave a drag alone" {
-  tab = open_tab("/?line=santa_rosa.40.open.400-450-60.850-400-60.170-270-60")
+  tab = open_tab("/?line={three_pegs}")
   hold_and_move(tab, [(850.0, 400.0), (750.0, 380.0)])
   for key in ["delete", "left"] { tab.press(key) }
   tab.point_at(css("#map"), 700.0, 370.0)
@@ -271,7 +271,7 @@ test "with no peg selected, Delete and the arrows leave a drag alone" {
 }
 
 test "an arrow moves the selected peg while a slider is held, but only the map has a crosshair" {
-  tab = open_tab("/?line={two_pegs}")
+  tab = open_tab("/?line={open_zigzag_line}")
   click_map(tab, 170.0, 270.0)
   tab.press("left")
   expect has_peg(tab, 165, 270) and tab.count(css(".crosshair")) == 1

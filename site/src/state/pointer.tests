@@ -1,6 +1,7 @@
 import test_tabs { css, open_tab }
 import ../acting { click_map, drag_map, draw_two_zigzags, hold_and_move }
 import ../reading { figures, has_peg, headline, position }
+import ../rules/samples { open_zigzag_line }
 
 with test_tabs
 
@@ -89,7 +90,7 @@ test "a click on the edge of a buffer stop lays no track, however far the map is
 }
 
 test "a click on the mine's winding wheel finishes the line" {
-  tab = open_tab("/?line=santa_rosa.40.open.850-400-60.170-270-60")
+  tab = open_tab("/?line={open_zigzag_line}")
   click_map(tab, 811.0, 124.0)
   expect headline(tab) == "Accepted: 2,196 m of track, with 2 zigzags."
 }

@@ -3,7 +3,7 @@ import test_tabs { BrowserTab, css, open_tab }
 import ../acting { click_map, easing }
 import ../reading { places_in }
 import ../rules/geometry { point }
-import ../rules/samples { careful_line, plan_in }
+import ../rules/samples { careful_line, plan_in, zigzag_line }
 
 with test_tabs
 
@@ -152,7 +152,7 @@ test "once the line is eased, the same span climbs by just what its drag leaves"
 }
 
 test "pointing, clicking and End leave the saved text just as it was" {
-  tab = open_tab("/?line=santa_rosa.40.joined.850-400-60.170-270-60")
+  tab = open_tab("/?line={zigzag_line}")
   tab.reload()
   saved = tab.stored(:local, "zigzag.plan.santa_rosa") else panic("the line wasn't saved")
   tab.point_at(css(".chart"), 200.0, 60.0)

@@ -1,7 +1,7 @@
 import test_tabs { css, open_tab, wait }
 import ../acting { click_map, easing }
 import ../reading { figures, has_peg }
-import ../rules/samples { careful_line }
+import ../rules/samples { careful_line, zigzag_line }
 
 with test_tabs
 
@@ -52,7 +52,7 @@ test "a link asks before it replaces someone's own line" {
 }
 
 test "a link to the line that's already there asks nothing, and adds no step to Undo" {
-  address = "/?line=santa_rosa.40.joined.850-400-60.170-270-60"
+  address = "/?line={zigzag_line}"
   tab = open_tab(address)
   tab.visit(address)
   expect tab.count(css("dialog")) == 0

@@ -1,7 +1,7 @@
 import test_tabs { css, open_tab }
-import ../acting { click_map, easing, run_to_the_mine }
+import ../acting { click_along, easing, run_to_the_mine }
 import ../reading { figures }
-import ../rules/samples { horseshoe_line }
+import ../rules/samples { careful_line, horseshoe_line }
 
 with test_tabs
 
@@ -19,12 +19,7 @@ test "an example earns one star, and the contract says what it lacks" {
 
 test "a careful line wins all three stars, which stay on its mountain's tab" {
   tab = open_tab("/")
-  for (x, y) in [
-    (676, 388), (836, 389), (675, 321), (429, 330), (268, 276), (416, 277), (614, 192), (820, 160),
-  ] {
-    click_map(tab, F64(x), F64(y))
-  }
-
+  click_along(tab, careful_line)
   tab.type("Posted gradient", "45")
   tab.type("Dead end 1", "88")
   expect tab.count(css(".met")) == 2
