@@ -89,7 +89,8 @@ spec fn cost_within(profile: Profile, i: Int, section: Section) -> Int {
   if profile.spans.get(i)?.section == section { span_cost(profile, i) } else { 0 }
 }
 
-// What a span cost when no spoil was used, and every embankment was $2 a cubic meter.
+// What a span would cost if all of its earth were bought, which makes an embankment $2 a cubic
+// meter. The rates are written apart from the code's, so that a rise in any of them is noticed.
 spec fn cost_without_spoil(profile: Profile, i: Int) -> Int {
   3 * span_quantity(profile, i, :cutting)
     + 2 * span_quantity(profile, i, :embankment)

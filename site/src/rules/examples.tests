@@ -6,7 +6,8 @@ test "each example earns just its first star" {
   expect Survey(example_for(each(Mountain.all))).stars() == 1
 }
 
-// These won three stars before curves dragged.
+// Each of these keeps to its budget, and has room for all the wagons that are wanted. But none is
+// eased, so the drag of its curves leaves the engine short of pull.
 fn uneased_plan(mountain: Mountain) -> Plan {
   match mountain {
     :santa_rosa => plan_in(careful_line)
@@ -45,12 +46,12 @@ test "every contract can be met" {
   expect line.stars() == 3 and (line.wagons, line.bill.total) == (wagons, cost)
 }
 
-test "a line that won three stars before curves dragged now lacks only its wagons" {
+test "a good line that isn't eased lacks only its wagons" {
   line = Survey(uneased_plan(each(Mountain.all)))
   expect line.stars() == 2 and not line.meets(:carry_enough)
 }
 
-test "El Nevado's takes 5 wagons, and is too short to be eased" {
+test "El Nevado's uneased line takes 5 wagons, and is too short to be eased" {
   plan = uneased_plan(:nevado)
   expect Survey(plan).wagons == 5
   expect Survey(plan.after(:set_eased(true))).verdict == :too_short(200)

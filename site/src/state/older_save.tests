@@ -16,11 +16,11 @@ test "lines that were saved together still open, until each is changed" {
   expect mountain_shown(tab) == "nevado" and gradients(tab) == ["21", "22", "40"]
 }
 
-// The page wrote this before it had easing.
-const saved_before_easing = `{"plans":[{"mountain":"santa_rosa","pegs":[{"x":676,"y":388,"stub":88},{"x":836,"y":389,"stub":88},{"x":675,"y":321,"stub":88},{"x":429,"y":330,"stub":88},{"x":268,"y":276,"stub":88},{"x":416,"y":277,"stub":88},{"x":614,"y":192,"stub":88}],"is_joined":true,"gradient":45}]}`
+// This is the careful line, in the form that has no `is_eased`.
+const without_easing = `{"plans":[{"mountain":"santa_rosa","pegs":[{"x":676,"y":388,"stub":88},{"x":836,"y":389,"stub":88},{"x":675,"y":321,"stub":88},{"x":429,"y":330,"stub":88},{"x":268,"y":276,"stub":88},{"x":416,"y":277,"stub":88},{"x":614,"y":192,"stub":88}],"is_joined":true,"gradient":45}]}`
 
-test "a line that was saved before there was easing opens with it off, and is priced afresh" {
-  tab = open_with_saved([("zigzag.plans", saved_before_easing)])
+test "a saved line that says nothing of easing opens with it off, and is priced afresh" {
+  tab = open_with_saved([("zigzag.plans", without_easing)])
   expect not tab.is_checked(easing) and not tab.is_visible(lost_lines)
   expect tab.has_text(css(".advice"), "Accepted") and figures(tab, ".total") == [55_172]
   expect ruling(tab)[0] == "Ruling gradient 5.3%" and tab.is_visible("Vicuña and 4 wagons, 64 m")

@@ -36,8 +36,8 @@ test "a careful line wins all three stars, which stay on its mountain's tab" {
   expect tab.count(css(".met")) == 0 and tab.count(css("[role=tab]:first-child .earned")) == 3
 }
 
-test "a line that was over budget gains its third star by using its spoil" {
-  // It cost $91,859 when all of its earth was bought.
+test "a line keeps to its budget, and so earns its third star, by using its spoil" {
+  // If all of its earth were bought, it would cost $91,859.
   tab = open_tab("/?line={horseshoe_line.replace(".45.", ".45e.")}")
   expect figures(tab, ".total") == [82_505] and tab.count(css(".met")) == 3
   expect tab.texts(css(".terms .muted")) == ["accepted", "6 of 6", "$7,495 left"]
