@@ -1,6 +1,6 @@
 import test_tabs { css, open_tab }
-import ./acting { click_map, draw_two_zigzags }
-import ./reading { headline, places_in, position }
+import ./acting { click_map, draw_two_zigzags, easing, run_to_the_mine }
+import ./reading { figures, headline, places_in, position }
 import ./rules/samples { plan_in, zigzag_line }
 
 with test_tabs
@@ -25,6 +25,19 @@ test "clicks lay a line, with a dead end at each sharp turn" {
   expect headline(tab) == "Accepted: 2,196 m of track, with 2 zigzags."
   expect tab.count(css(".peg")) == 2 and tab.texts(css(".buffer")) == ["1", "2"]
   expect position(tab, ".buffer + .buffer").x.is_near(104.0, 1.0)
+}
+
+test "the first line in README.md has the figures that it gives" {
+  tab = open_tab("/?line={zigzag_line}")
+  expect headline(tab) == "Accepted: 2,196 m of track, with 2 zigzags."
+  expect figures(tab, ".total") == [146_178] and tab.count(css(".met")) == 1
+  run_to_the_mine(tab, 12s)
+  expect headline(tab) == "Vicuña reached the mine with 3 wagons."
+
+  for slider in ["Dead end 1", "Dead end 2"] { tab.type(slider, "88") }
+  tab.click(easing)
+  expect tab.is_visible("Vicuña and 6 wagons, 88 m")
+  expect figures(tab, ".total") == [158_642] and tab.count(css(".met")) == 2
 }
 
 test "a line straight up the mountain is refused, and can be drawn on" {
